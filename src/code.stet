@@ -1,0 +1,22 @@
+// Commodity codes. Each pair of digits narrows down the goods that the digits before it name.
+
+const max_digits = 12
+
+pub type Code { pub readonly digits: Text }
+
+pub Code is Shown, FromText {
+  misfit = "must have 2, 4, 6, 8, 10 or 12 digits"
+
+  fn text(self) -> Text { @digits }
+
+  // An odd number of digits usually means that a spreadsheet dropped a leading zero, which would
+  // turn bananas (0803) into tin (80).
+  fn read(text: Str) -> Code? {
+    digits = text.replace(".", "").replace(" ", "")
+    if not 2 <= digits.size <= max_digits or digits.size % 2 != 0 { return none }
+    if digits.bytes.all(byte => byte.is_digit()) { Code { digits } } else { none }
+  }
+}
+
+// Whether all the goods that `other` names come under this code. A code covers itself.
+pub fn Code.covers(self, other: Code) -> Bool { other.digits.starts_with(@digits) }

@@ -1,0 +1,62 @@
+// These tests run the real main on a simulated network and clock.
+import server/scenarios { checkpoint, run_command, send_sigterm, udp_connect_to, write_bytes }
+
+with scenarios
+
+const tariff_file = `{"entries":[{"code":"84","from":"2020-01-01","rate":{"percent":5}}]}`
+
+fn with_server(scenario: fn()) {
+  scenarios.run(
+    main,
+    settings: ["--listen", "127.0.0.1:8090", "--tariff", "tariff.json"],
+    files: [("tariff.json", tariff_file)],
+    scenario,
+  )
+}
+
+// Sends one datagram, and returns the reply, or an empty text if there's none within a second.
+fn send(client: Str, datagram: Str) -> Text {
+  udp_connect_to(client, 8090)
+  write_bytes(client, datagram, 1s).bytes().utf8_lossy()
+}
+
+fn request_for(code: Str, dirhams: Int) -> Text {
+  """
+    \{"date":"2027-01-07","lines":[\{"code":"{code}","value":{dirhams}}]}
+    """
+}
+
+test "a request gets a quote" {
+  with_server(() => {
+    expect send("clerk", request_for("8450", 1000)).starts_with(`{"status":"quoted","duty":50.00,`)
+  })
+}
+
+test "goods that the tariff doesn't list get no quote" {
+  with_server(() => {
+    expect send("clerk", request_for("0803", 1000))
+      == `{"status":"not_quoted","problems":[{"line":1,"problem":"no_entry"}]}`
+  })
+}
+
+test "a bad request is refused, and the server carries on" {
+  with_server(() => {
+    expect send("clerk", request_for("803", 1000)).starts_with(`{"status":"bad_request"`)
+    expect send("clerk", request_for("8450", 1000)).starts_with(`{"status":"quoted"`)
+  })
+}
+
+test "the server doesn't start without a tariff that it can read" {
+  scenarios.run(main, autostart: false, files: [("bad.json", `{"entry":[]}`)], () => {
+    ended = run_command("--listen 127.0.0.1:8090 --tariff {each("bad.json", "missing.json")}")
+    expect ended.exit_code == 2 and ended.stderr.contains("can't use the tariff")
+  })
+}
+
+test "the server stops when it's told to" {
+  with_server(() => {
+    since = checkpoint()
+    send_sigterm()
+    expect since.exit_codes() == [0]
+  })
+}

@@ -1,0 +1,13 @@
+// What a clerk sends.
+import json { Json }
+import time { Date }
+import ./code { Code }
+import ./money { Amount }
+
+pub const max_lines = 100  // The reply has to fit in one datagram.
+
+pub data Line is Json { code: Code, value: Amount }
+
+pub type Lines = List<Line> where 1 <= it.size <= max_lines
+
+pub data Request is Json { date: Date, lines: Lines }
