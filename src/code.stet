@@ -20,3 +20,8 @@ pub Code is Shown, FromText {
 
 // Whether all the goods that `other` names come under this code. A code covers itself.
 pub fn Code.covers(self, other: Code) -> Bool { other.digits.starts_with(@digits) }
+
+// Whether `other` names just some of this code's goods.
+pub fn Code.is_broader_than(self, other: Code) -> Bool {
+  @digits.size < other.digits.size and @covers(other)
+}

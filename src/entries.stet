@@ -4,14 +4,74 @@ import time { Date }
 import ./charge { Charge }
 import ./code { Code }
 import ./period { Period }
+import ./problem { LongerCodes, Reason }
 
 pub data Entry is Json { code: Code, description: Text?, from: Date, through: Date?, rate: Charge }
 
 pub fn Entry.period(self) -> Period { Period { from: @from, through: @through } }
 
+fn Entry.charges_like(self, other: Entry) -> Bool { @rate == other.rate }
+
+spec fn applies(entry: Entry, code: Code, date: Date) -> Bool {
+  entry.period().has(date) and code.digits.starts_with(entry.code.digits)
+}
+
+// Whether this is the entry for these goods: it applies, and none that applies has a longer code.
+pub spec fn is_most_specific(chosen: Entry, entries: [Entry], code: Code, date: Date) -> Bool {
+  entries.has(chosen) and applies(chosen, code, date) and every entry in entries {
+    if applies(entry, code, date) { entry.code.digits.size <= chosen.code.digits.size }
+  }
+}
+
+// Whether some of this code's goods have an entry of their own, which charges differently.
+pub spec fn hides_other_rates(chosen: Entry, entries: [Entry], code: Code, date: Date) -> Bool {
+  any entry in entries {
+    entry.period().has(date) and code.is_broader_than(entry.code) and entry.rate != chosen.rate
+  }
+}
+
 // Returns the entry with the longest code, of those in force that cover `code`.
-pub fn most_specific(entries: [Entry], code: Code, date: Date) -> Entry? {
+fn most_specific(entries: [Entry], code: Code, date: Date) -> Entry? {
+  claim (result is not none) == any entry in entries { applies(entry, code, date) }
+  claim if result is some(chosen) { is_most_specific(chosen, entries, code, date) }
+
   entries
     .filter(entry => entry.code.covers(code) and entry.period().has(date))
     .max_by(entry => entry.code.digits.size)
+}
+
+// Returns the most specific entry for a code, unless more digits could lead to a different rate.
+pub fn find(entries: [Entry], code: Code, date: Date) -> Entry fails Reason {
+  claim if succeeds { is_most_specific(result, entries, code, date) }
+  claim if succeeds { not hides_other_rates(result, entries, code, date) }
+  claim succeeds
+    == (most_specific(entries, code, date) is some(chosen)
+      and not hides_other_rates(chosen, entries, code, date))
+
+  narrower = entries.filter(entry => code.is_broader_than(entry.code) and entry.period().has(date))
+
+  // Narrower entries alone settle nothing, even if they agree, as they may list only some goods.
+  chosen = most_specific(entries, code, date) else {
+    fail if narrower.is_empty() { Reason.no_entry } else { ask_for_one_of(narrower) }
+  }
+
+  different = narrower.filter(entry => not entry.charges_like(chosen))
+  if not different.is_empty() { fail ask_for_one_of(different) }
+  chosen
+}
+
+fn ask_for_one_of(entries: [Entry]) -> Reason {
+  :code_too_short(LongerCodes.of(entries.map(entry => entry.code)))
+}
+
+// The harm of a guess: the clerk learns the full code, and its entry has another rate.
+pub proof fn more_digits_keep_the_rate(entries: [Entry], short: Code, full: Code, date: Date) {
+  require full.digits.starts_with(short.digits)
+  claim if find(entries, short, date) returns quoted {
+    every actual in entries {
+      if is_most_specific(actual, entries, full, date) {
+        actual.code == quoted.code or actual.rate == quoted.rate
+      }
+    }
+  }
 }

@@ -29,3 +29,41 @@ test "an entry counts from its first day through its last, and a broader one on 
     == entry("72", 5)
   expect most_specific(entries, code("7214"), day("2019-12-31")) is none
 }
+
+fn asks_for(digits: [Str]) -> Reason {
+  :code_too_short(LongerCodes { longer_codes: digits.map(text => code(text)), more: 0 })
+}
+
+fn refusal(entries: [Entry], digits: Str, date: Str = "2027-01-07") -> Reason? {
+  _ = find(entries, code(digits), day(date)) catch reason { return reason }
+  none
+}
+
+test "a short code that covers different rates is asked about, with the codes that differ" {
+  entries = [entry("22", 5), entry("2208", 50), entry("2201", 5), entry("220300", 50)]
+  expect refusal(entries, "22") == asks_for(["220300", "2208"])
+  expect refusal(entries, "2203") == asks_for(["220300"])
+  expect find(entries, code("2209"), day("2027-01-07")) == entry("22", 5)
+}
+
+test "a short code is quoted if all that it covers has the same rate" {
+  expect find([entry("84", 5), entry("8450", 5)], code("84"), day("2027-01-07")) == entry("84", 5)
+}
+
+test "a rate that isn't in force doesn't make a code too short" {
+  entries = [entry("72", 5), entry("7214", 10, from: "2026-03-01", through: "2026-12-31")]
+  expect refusal(entries, "72", each("2026-02-28", "2027-01-01")) is none
+  expect refusal(entries, "72", each("2026-03-01", "2026-12-31")) == asks_for(["7214"])
+}
+
+test "a short code with no entry of its own isn't given the rate of a longer one" {
+  expect refusal([entry("220110", 5)], "22") == asks_for(["220110"])
+  expect refusal([entry("220110", 5)], "2208") == :no_entry
+  expect refusal([], "22") == :no_entry
+}
+
+test "only the first twenty of the longer codes are listed" {
+  entries = List.filled_by(25, i => entry("84{(25 - i).zero_pad(2)}", 5))
+  longer_codes = List.filled_by(20, i => code("84{(i + 1).zero_pad(2)}"))
+  expect refusal(entries, "84") == :code_too_short(LongerCodes { longer_codes, more: 5 })
+}

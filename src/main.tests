@@ -3,7 +3,12 @@ import server/scenarios { checkpoint, run_command, send_sigterm, udp_connect_to,
 
 with scenarios
 
-const tariff_file = `{"entries":[{"code":"84","from":"2020-01-01","rate":{"percent":5}}]}`
+const tariff_file = `
+  {"entries":[
+    {"code":"84","from":"2020-01-01","rate":{"percent":5}},
+    {"code":"8471","from":"2020-01-01","rate":{"percent":0}}
+  ]}
+  `
 
 fn with_server(scenario: fn()) {
   scenarios.run(
@@ -35,7 +40,14 @@ test "a request gets a quote" {
 test "goods that the tariff doesn't list get no quote" {
   with_server(() => {
     expect send("clerk", request_for("0803", 1000))
-      == `{"status":"not_quoted","problems":[{"line":1,"problem":"no_entry"}]}`
+      == `{"status":"not_quoted","problems":[{"problem":"no_entry","line":1}]}`
+  })
+}
+
+test "the server asks for a more detailed code" {
+  with_server(() => {
+    expect send("clerk", request_for("84", 1000))
+      .ends_with(`[{"problem":"code_too_short","line":1,"longer_codes":["8471"],"more":0}]}`)
   })
 }
 

@@ -1,14 +1,28 @@
 // The reasons why a well-formed request gets no quote.
+import format
 import json { Json }
+import ./code { Code }
 
-pub type Reason = no_entry | duty_too_large
-pub Reason is Json
+const max_listed_codes = 20  // The reply has to fit in one datagram.
+
+pub type Reason = no_entry | code_too_short(LongerCodes) | duty_too_large
+pub Reason is Json { tag = :member("problem") }
+
+// The first few of the longer codes that made a short one uncertain, and how many more there are.
+pub data LongerCodes is Json { longer_codes: List<Code>, more: Int }
+
+pub fn LongerCodes.of(codes: [Code]) -> LongerCodes {
+  var sorted = codes.sorted_by(code => code.digits[..])
+  sorted.dedup()
+  listed = copy sorted.first_items(max_listed_codes)
+  LongerCodes { more: sorted.size - listed.size, longer_codes: listed }
+}
 
 // Lines are numbered from 1.
-pub data Problem is Json { line: Int, problem: Reason }
+pub data Problem is Json { line: Int, reason: format.Flat<Reason> }
 
 pub fn Problem.on_line(index: Size, take reason: Reason) -> Problem {
-  Problem { line: index + 1, problem: reason }
+  Problem { line: index + 1, reason: format.Flat(reason) }
 }
 
 pub data NotQuoted is Json { problems: List<Problem> }

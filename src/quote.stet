@@ -12,7 +12,7 @@ pub data QuotedLine is Json { duty: Amount, entry: Entry }
 pub data Quote is Json { duty: Aed, lines: List<QuotedLine> }
 
 fn quote_line(tariff: Tariff, date: Date, line: Line) -> QuotedLine fails Reason {
-  entry = entries.most_specific(tariff.entries, line.code, date) else fail :no_entry
+  entry = entries.find(tariff.entries, line.code, date)
   duty = entry.rate.on(line.value) else fail :duty_too_large
   QuotedLine { duty, entry }
 }
