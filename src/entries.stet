@@ -7,6 +7,7 @@ import ./period { Period }
 import ./problem { LongerCodes, Reason }
 
 pub data Entry is Json { code: Code, description: Text?, from: Date, through: Date?, rate: Charge }
+  where period.is_in_order(@from, @through), "must not end before it begins"
 
 pub fn Entry.period(self) -> Period { Period { from: @from, through: @through } }
 

@@ -10,3 +10,24 @@ pub fn Period.has(self, date: Date) -> Bool {
 
   (@from else date) <= date <= (@through else date)
 }
+
+// For the `where` of a record that has these two dates.
+pub fn is_in_order(from: Date?, through: Date?) -> Bool {
+  if from is some(first) and through is some(last) { first <= last } else { true }
+}
+
+// The days on which the thing with this name has one meaning, such as a code's rate.
+pub data Term { name: Text, from: Date, through: Date? } where is_in_order(@from, @through)
+
+// Returns a term that begins while another of the same name is in force, if any two share a day.
+pub fn find_overlap(terms: [Term]) -> Term? {
+  sorted = terms.sorted_by(term => (term.name[..], term.from))
+  for at in 1..sorted.size {
+    earlier = sorted[at - 1]
+    later = sorted[at]
+    is_still_in_force = Period { from: earlier.from, through: earlier.through }.has(later.from)
+    if earlier.name == later.name and is_still_in_force { return later }
+  }
+
+  none
+}

@@ -1,8 +1,33 @@
 // The file that the desk supplies.
 import json { Json }
 import ./entries { Entry }
+import ./period { Term }
 
 pub data Tariff is Json { entries: List<Entry> }
 
+// Something in the tariff that could be read in two ways.
+pub type Ambiguity = two_entries(Term)
+
+pub Ambiguity is Shown {
+  fn text(self) -> LogLine {
+    match self {
+      :two_entries(term) => "code {term.name} has two entries on {term.from}"
+    }
+  }
+}
+
+fn Tariff.ambiguity(self) -> Ambiguity? {
+  entry_terms = @entries.map(entry => {
+    Term { name: entry.code.digits, from: entry.from, through: entry.through }
+  })
+
+  if period.find_overlap(entry_terms) is some(term) { return :two_entries(term) }
+  none
+}
+
 // A misspelled field is refused, since skipping it could drop an end date or a condition.
-pub fn parse(source: [u8]) -> Tariff { json.decode_strict<Tariff>(source) }
+pub fn parse(source: [u8]) -> Tariff {
+  tariff = json.decode_strict<Tariff>(source)
+  if tariff.ambiguity() is some(ambiguity) { fail ambiguity }
+  tariff
+}

@@ -1,0 +1,28 @@
+// Returns what the operator is told about a tariff, or "ok".
+fn verdict(source: Str) -> Text {
+  _ = parse(source) catch e { return "{e}" }
+  "ok"
+}
+
+fn with_entries(entries: [Str]) -> Text { verdict(`{"entries":[` + entries.join(",") + "]}") }
+
+const until_june = `{"code":"24","from":"2026-01-01","through":"2026-06-30","rate":{"percent":5}}`
+
+test "one entry for a code may follow another, but not share a day with it" {
+  from_july = `{"code":"24","from":"2026-07-01","rate":{"percent":9}}`
+  expect with_entries([from_july, until_june]) == "ok"
+  expect with_entries([from_july.replace("07-01", "06-30"), until_june])
+    == "code 24 has two entries on 2026-06-30"
+}
+
+test "a mistake in an entry is refused, and its place is named" {
+  (right, wrong) = each(
+    ("through", "thru"),
+    ("2026-06-30", "2025-12-31"),
+    ("2026-06-30", "2026-06-31"),
+    (`"24"`, `"240"`),
+    (":5", ":-5"),
+    (":5", ":5.00001"),
+  )
+  expect with_entries([until_june.replace(right, wrong)]).contains("entries[0]")
+}
