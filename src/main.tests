@@ -27,7 +27,7 @@ fn send(client: Str, datagram: Str) -> Text {
 
 fn request_for(code: Str, dirhams: Int) -> Text {
   """
-    \{"date":"2027-01-07","lines":[\{"code":"{code}","value":{dirhams}}]}
+    \{"date":"2027-01-07","lines":[\{"code":"{code}","value":\{"amount":{dirhams},"currency":"AED"}}]}
     """
 }
 

@@ -5,8 +5,10 @@ import ./code { Code }
 
 const max_listed_codes = 20  // The reply has to fit in one datagram.
 
-pub type Reason = no_entry | code_too_short(LongerCodes) | duty_too_large
+pub type Reason = no_entry | code_too_short(LongerCodes) | no_exchange_rate(MissingRate) | too_large
 pub Reason is Json { tag = :member("problem") }
+
+pub data MissingRate is Json { currency: Text }
 
 // The first few of the longer codes that made a short one uncertain, and how many more there are.
 pub data LongerCodes is Json { longer_codes: List<Code>, more: Int }

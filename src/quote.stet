@@ -2,19 +2,21 @@
 import json { Json }
 import time { Date }
 import ./entries { Entry }
+import ./exchange
 import ./money { Aed, Amount }
 import ./problem { NotQuoted, Problem, Reason }
 import ./request { Line, Request }
 import ./tariff { Tariff }
 
-pub data QuotedLine is Json { duty: Amount, entry: Entry }
+pub data QuotedLine is Json { value: Amount, duty: Amount, entry: Entry }
 
 pub data Quote is Json { duty: Aed, lines: List<QuotedLine> }
 
 fn quote_line(tariff: Tariff, date: Date, line: Line) -> QuotedLine fails Reason {
   entry = entries.find(tariff.entries, line.code, date)
-  duty = entry.rate.on(line.value) else fail :duty_too_large
-  QuotedLine { duty, entry }
+  value = exchange.to_dirhams(line.value, tariff.exchange_rates, date)
+  duty = entry.rate.on(value) else fail :too_large
+  QuotedLine { value, duty, entry }
 }
 
 // Quotes every line or none, since a total that left out a line would mislead.

@@ -1,17 +1,19 @@
 // The file that the desk supplies.
 import json { Json }
 import ./entries { Entry }
+import ./exchange { ExchangeRate }
 import ./period { Term }
 
-pub data Tariff is Json { entries: List<Entry> }
+pub data Tariff is Json { entries: List<Entry>, exchange_rates: List<ExchangeRate> = [] }
 
 // Something in the tariff that could be read in two ways.
-pub type Ambiguity = two_entries(Term)
+pub type Ambiguity = two_entries(Term) | two_exchange_rates(Term)
 
 pub Ambiguity is Shown {
   fn text(self) -> LogLine {
     match self {
       :two_entries(term) => "code {term.name} has two entries on {term.from}"
+      :two_exchange_rates(term) => "{term.name} has two exchange rates on {term.from}"
     }
   }
 }
@@ -22,6 +24,11 @@ fn Tariff.ambiguity(self) -> Ambiguity? {
   })
 
   if period.find_overlap(entry_terms) is some(term) { return :two_entries(term) }
+  rate_terms = @exchange_rates.map(rate => {
+    Term { name: rate.currency, from: rate.from, through: rate.through }
+  })
+
+  if period.find_overlap(rate_terms) is some(term) { return :two_exchange_rates(term) }
   none
 }
 

@@ -26,3 +26,16 @@ test "a mistake in an entry is refused, and its place is named" {
   )
   expect with_entries([until_june.replace(right, wrong)]).contains("entries[0]")
 }
+
+fn with_rates(rates: [Str]) -> Text {
+  verdict(`{"entries":[],"exchange_rates":[` + rates.join(",") + "]}")
+}
+
+test "a foreign currency has one rate on a day, which is more than nothing" {
+  dollar = `{"currency":"USD","dirhams":3.6725,"from":"2020-01-01"}`
+  expect with_rates([dollar, dollar.replace("USD", "EUR")]) == "ok"
+  expect with_rates([dollar, dollar.replace("2020", "2027")])
+    == `"USD" has two exchange rates on 2027-01-01`
+  expect with_rates([dollar.replace("3.6725", "0")]).contains("exchange_rates[0].dirhams")
+  expect with_rates([dollar.replace("USD", "AED")]).contains("must not be AED")
+}

@@ -1,0 +1,52 @@
+// Converts money to dirhams at the desk's dated rates.
+import json { Json }
+import time { Date }
+import ./money { Aed, Amount, Currency, Figure, Money }
+import ./period { Period }
+import ./problem { MissingRate, Reason }
+
+pub type NinePlaces = Decimal(9)
+pub type DirhamsPerUnit = NinePlaces where it > 0
+
+pub type Foreign = Currency where it != money.dirham, "must not be AED"
+
+pub data ExchangeRate is Json {
+  currency: Foreign,
+  dirhams: DirhamsPerUnit,
+  from: Date,
+  through: Date?,
+} where period.is_in_order(@from, @through), "must not end before it begins"
+
+fn ExchangeRate.period(self) -> Period { Period { from: @from, through: @through } }
+
+// A Figure times a rate has twelve decimal places, of which dirhams keep two.
+const parts_per_fils = 10_000_000_000
+
+spec fn is_nearest(converted: Aed, amount: Figure, rate_units: Int) -> Bool {
+  error = converted.units * 10_000_000_000 - amount.units * rate_units
+  -5_000_000_000 < error <= 5_000_000_000
+}
+
+// Whether `converted` is the money's worth, to the nearest fils, at a rate in force on the date.
+pub spec fn is_worth(converted: Aed, given: Money, rates: [ExchangeRate], date: Date) -> Bool {
+  if given.currency == "AED" { return is_nearest(converted, given.amount, 1_000_000_000) }
+  any rate in rates {
+    rate.currency == given.currency
+      and rate.period().has(date)
+      and is_nearest(converted, given.amount, rate.dirhams.units)
+  }
+}
+
+fn rate_for(rates: [ExchangeRate], currency: Currency, date: Date) -> DirhamsPerUnit? {
+  if currency == money.dirham { return 1 }
+  rates.first_where(rate => rate.currency == currency and rate.period().has(date))?.dirhams
+}
+
+pub fn to_dirhams(given: Money, rates: [ExchangeRate], date: Date) -> Amount fails Reason {
+  claim if succeeds { is_worth(result, given, rates, date) }
+
+  rate = rate_for(rates, given.currency, date)
+    else fail :no_exchange_rate(MissingRate { currency: given.currency })
+  fils = given.amount.units.mul_div(rate.units, parts_per_fils, :half_up) else fail :too_large
+  Amount.of(Aed.units(fils)) else fail :too_large
+}
