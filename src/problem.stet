@@ -5,7 +5,13 @@ import ./code { Code }
 
 const max_listed_codes = 20  // The reply has to fit in one datagram.
 
-pub type Reason = no_entry | code_too_short(LongerCodes) | no_exchange_rate(MissingRate) | too_large
+pub type Reason =
+  | no_entry
+  | code_too_short(LongerCodes)
+  | no_exchange_rate(MissingRate)
+  | no_value
+  | too_large
+
 pub Reason is Json { tag = :member("problem") }
 
 pub data MissingRate is Json { currency: Text }
@@ -20,11 +26,15 @@ pub fn LongerCodes.of(codes: [Code]) -> LongerCodes {
   LongerCodes { more: sorted.size - listed.size, longer_codes: listed }
 }
 
-// Lines are numbered from 1.
-pub data Problem is Json { line: Int, reason: format.Flat<Reason> }
+// Lines are numbered from 1. A problem with freight, insurance or a total has no line.
+pub data Problem is Json { line: Int?, reason: format.Flat<Reason> }
 
 pub fn Problem.on_line(index: Size, take reason: Reason) -> Problem {
   Problem { line: index + 1, reason: format.Flat(reason) }
+}
+
+pub fn Problem.on_request(take reason: Reason) -> Problem {
+  Problem { line: none, reason: format.Flat(reason) }
 }
 
 pub data NotQuoted is Json { problems: List<Problem> }

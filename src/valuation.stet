@@ -1,0 +1,113 @@
+// Works out what each line is worth to customs: its goods, and its share of freight and insurance.
+import json { Json }
+import ./exchange { ExchangeRate }
+import ./money { Aed, Amount, Money }
+import ./problem { NotQuoted, Problem, Reason }
+import ./request { Line, Request }
+
+// The figures for a line, or for a whole consignment.
+pub data Valuation is Json { goods: Amount, freight: Amount, insurance: Amount, total: Amount }
+  where @total == @goods + @freight + @insurance
+
+pub data Valuations { lines: List<Valuation>, whole: Valuation }
+
+// Whether `share` is less than a fils away from `cost * part / whole`.
+spec fn is_in_proportion(share: Aed, cost: Aed, part: Int, whole: Int) -> Bool {
+  -whole < share.units * whole - cost.units * part < whole
+}
+
+// The fils that rounding leaves over go to the lines that lost the most by it.
+fn spread(cost: Amount, parts: [Int]) -> List<Aed> {
+  require parts.size > 0, every part in parts { part > 0 }
+  claim result.size == parts.size and result.sum(share => share.units) == cost.units
+  claim every i in 0..parts.size { is_in_proportion(result[i], cost, parts[i], parts.sum()) }
+
+  Aed(cost).split_by_weights(parts) else panic("the parts are positive")
+}
+
+fn refusal(take reason: Reason) -> NotQuoted {
+  NotQuoted { problems: [Problem.on_request(reason)] }
+}
+
+fn goods_value(line: Line, rates: [ExchangeRate], request: Request) -> Amount fails Reason {
+  goods = exchange.to_dirhams(line.value, rates, request.date)
+  if goods == 0 { fail :no_value }
+  goods
+}
+
+fn goods_values(request: Request, rates: [ExchangeRate]) -> List<Amount> fails NotQuoted {
+  claim if succeeds {
+    result.size == request.lines.size and every goods in result { goods > 0 }
+  }
+
+  claim if succeeds {
+    every i, line in request.lines {
+      exchange.is_worth(result[i], line.value, rates, request.date)
+    }
+  }
+
+  var values = List<Amount>()
+  for index, line in request.lines {
+    goods = goods_value(line, rates, request) catch reason {
+      fail NotQuoted { problems: [Problem.on_line(index, reason)] }
+    }
+
+    values.push(goods)
+  }
+
+  values
+}
+
+fn cost_of(bill: Money, request: Request, rates: [ExchangeRate]) -> Amount fails NotQuoted {
+  exchange.to_dirhams(bill, rates, request.date) catch reason { fail refusal(reason) }
+}
+
+// Whether each column of the lines adds up to the consignment's figure.
+pub spec fn adds_up(lines: [Valuation], whole: Valuation) -> Bool {
+  lines.sum(line => line.goods.units) == whole.goods.units
+    and lines.sum(line => line.freight.units) == whole.freight.units
+    and lines.sum(line => line.insurance.units) == whole.insurance.units
+}
+
+// Whether the figures are the request's own amounts, converted at the rates for its date.
+pub spec fn is_as_billed(
+  lines: [Valuation],
+  whole: Valuation,
+  request: Request,
+  rates: [ExchangeRate],
+) -> Bool {
+  lines.size == request.lines.size
+    and exchange.is_worth(whole.freight, request.freight, rates, request.date)
+    and exchange.is_worth(whole.insurance, request.insurance, rates, request.date)
+    and every i, line in request.lines {
+      exchange.is_worth(lines[i].goods, line.value, rates, request.date)
+    }
+}
+
+// Each bill is converted once and then shared, since converting the shares could gain or lose fils.
+pub fn value(request: Request, rates: [ExchangeRate]) -> Valuations fails NotQuoted {
+  claim if succeeds { is_as_billed(result.lines, result.whole, request, rates) }
+  claim if succeeds { adds_up(result.lines, result.whole) }
+
+  values = goods_values(request, rates)
+  freight = cost_of(request.freight, request, rates)
+  insurance = cost_of(request.insurance, request, rates)
+  goods = Aed.units(values.sum(amount => amount.units))
+  total = Amount.of(goods + freight + insurance) else fail refusal(:too_large)
+
+  by_value = values.map(amount => amount.units)
+  freight_shares = match request.freight_by {
+    :weight => spread(freight, request.lines.map(line => line.kg.units))
+    :value => spread(freight, by_value)
+  }
+
+  insurance_shares = spread(insurance, by_value)
+  lines = List.filled_by(values.size, i => Valuation {
+    goods: values[i],
+    freight: freight_shares[i],
+    insurance: insurance_shares[i],
+    total: values[i] + freight_shares[i] + insurance_shares[i],
+  })
+
+  Valuations { lines, whole: Valuation { goods, freight, insurance, total } }
+}
