@@ -1,16 +1,71 @@
 // The ways in which a tariff entry can charge for goods.
 import json { Json }
 import ./money { Aed, Amount }
+import ./problem { MissingQuantity, Reason }
+import ./request { Kilograms, Label, Quantity }
 
 pub type FourPlaces = Decimal(4)
-pub type Percent = FourPlaces where 0 <= it <= 10_000
+pub type Factor = FourPlaces where it >= 0
 
-pub type Charge = percent(Percent)
+pub data UnitPrice is Json { unit: Label, dirhams: Factor }
+
+pub type Charge =
+  | percent(Factor)  // of the customs value
+  | per_kg(Factor)
+  | per_unit(UnitPrice)
+  | per_line(Amount)
+
 pub Charge is Json
 
-// Returns the charge to the nearest fils, or none if it's too large to be an Amount.
-pub fn Charge.on(self, customs_value: Amount) -> Amount? {
-  match self {
-    :percent(percent) => Amount.of(try customs_value.mul_div(percent.units, 1_000_000, :half_up))
+// All that a charge can depend on.
+pub data Measures { customs_value: Amount, kg: Kilograms, quantity: Quantity? }
+
+// A Factor times a measure with three places has seven, of which dirhams keep two.
+const parts_per_fils = 100_000
+
+// The charge before any rounding, in millionths of a fils. It's none without a count in its unit.
+spec fn exact(charge: Charge, measures: Measures) -> Int? {
+  match charge {
+    :percent(percent) => measures.customs_value.units * percent.units
+    :per_kg(dirhams) => measures.kg.units * dirhams.units * 10
+    :per_unit(price) => if measures.quantity is some(quantity) and quantity.unit == price.unit {
+      quantity.count.units * price.dirhams.units * 10
+    } else {
+      none
+    }
+    :per_line(amount) => amount.units * 1_000_000
   }
+}
+
+// Whether the charge, to the nearest fils, is no more than `duty`.
+pub spec fn is_covered_by(charge: Charge, measures: Measures, duty: Aed) -> Bool {
+  exact(charge, measures) is some(owed) and owed < duty.units * 1_000_000 + 500_000
+}
+
+// Whether the charge, to the nearest fils, is `duty`.
+pub spec fn comes_to(charge: Charge, measures: Measures, duty: Aed) -> Bool {
+  exact(charge, measures) is some(owed) and -500_000 < duty.units * 1_000_000 - owed <= 500_000
+}
+
+pub fn Charge.on(self, measures: Measures) -> Amount fails Reason {
+  claim if succeeds { comes_to(self, measures, result) }
+
+  fils = match self {
+    :percent(percent) => measures.customs_value.units.mul_div(percent.units, 1_000_000, :half_up)
+    :per_kg(dirhams) => measures.kg.units.mul_div(dirhams.units, parts_per_fils, :half_up)
+    :per_unit(price) => {
+      quantity = measures.quantity_in(price.unit)
+        else fail :needs_quantity(MissingQuantity { unit: price.unit })
+      quantity.count.units.mul_div(price.dirhams.units, parts_per_fils, :half_up)
+    }
+    :per_line(amount) => amount.units
+  }
+
+  Amount.of(Aed.units(fils else fail :too_large)) else fail :too_large
+}
+
+// A count of cartons is never taken for a count of cigarettes.
+fn Measures.quantity_in(self, unit: Str) -> Quantity? {
+  quantity = try @quantity
+  if quantity.unit == unit { quantity } else { none }
 }

@@ -1,17 +1,56 @@
 // The tariff's entries, and how one is chosen for a code.
 import json { Json }
 import time { Date }
-import ./charge { Charge }
+import ./charge { Charge, Measures }
 import ./code { Code }
+import ./money { Aed, Amount }
 import ./period { Period }
 import ./problem { LongerCodes, Reason }
 
-pub data Entry is Json { code: Code, description: Text?, from: Date, through: Date?, rate: Charge }
-  where period.is_in_order(@from, @through), "must not end before it begins"
+pub data Entry is Json {
+  code: Code,
+  description: Text?,
+  from: Date,
+  through: Date?,
+  rate: Charge,
+  minimum: Charge?,
+} where period.is_in_order(@from, @through), "must not end before it begins"
 
 pub fn Entry.period(self) -> Period { Period { from: @from, through: @through } }
 
-fn Entry.charges_like(self, other: Entry) -> Bool { @rate == other.rate }
+fn Entry.charges_like(self, other: Entry) -> Bool {
+  @rate == other.rate and @minimum == other.minimum
+}
+
+// What settled a line's duty.
+pub type Basis = rate | minimum
+pub Basis is Json
+
+pub data Duty { amount: Amount, basis: Basis }
+
+// Whether `amount` is the greater of the entry's rate and its minimum.
+pub spec fn is_duty_under(entry: Entry, measures: Measures, amount: Aed) -> Bool {
+  if entry.minimum is some(minimum) {
+    charge.is_covered_by(entry.rate, measures, amount)
+      and charge.is_covered_by(minimum, measures, amount)
+      and (charge.comes_to(entry.rate, measures, amount)
+        or charge.comes_to(minimum, measures, amount))
+  } else {
+    charge.comes_to(entry.rate, measures, amount)
+  }
+}
+
+pub fn Entry.duty_on(self, measures: Measures) -> Duty fails Reason {
+  claim if succeeds { is_duty_under(self, measures, result.amount) }
+
+  by_rate = @rate.on(measures)
+  if @minimum is some(minimum) {
+    least = minimum.on(measures)
+    if least > by_rate { return Duty { amount: least, basis: :minimum } }
+  }
+
+  Duty { amount: by_rate, basis: :rate }
+}
 
 spec fn applies(entry: Entry, code: Code, date: Date) -> Bool {
   entry.period().has(date) and code.digits.starts_with(entry.code.digits)
@@ -27,7 +66,9 @@ pub spec fn is_most_specific(chosen: Entry, entries: [Entry], code: Code, date: 
 // Whether some of this code's goods have an entry of their own, which charges differently.
 pub spec fn hides_other_rates(chosen: Entry, entries: [Entry], code: Code, date: Date) -> Bool {
   any entry in entries {
-    entry.period().has(date) and code.is_broader_than(entry.code) and entry.rate != chosen.rate
+    entry.period().has(date)
+      and code.is_broader_than(entry.code)
+      and (entry.rate != chosen.rate or entry.minimum != chosen.minimum)
   }
 }
 
@@ -71,7 +112,8 @@ pub proof fn more_digits_keep_the_rate(entries: [Entry], short: Code, full: Code
   claim if find(entries, short, date) returns quoted {
     every actual in entries {
       if is_most_specific(actual, entries, full, date) {
-        actual.code == quoted.code or actual.rate == quoted.rate
+        actual.code == quoted.code
+          or (actual.rate == quoted.rate and actual.minimum == quoted.minimum)
       }
     }
   }

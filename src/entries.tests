@@ -1,13 +1,14 @@
-import ./charge { Percent }
+import ./charge { Factor }
 import ./samples { code, day }
 
-fn entry(digits: Str, percent: Percent, from: Str = "2020-01-01", through: Str? = none) -> Entry {
+fn entry(digits: Str, percent: Factor, from: Str = "2020-01-01", through: Str? = none) -> Entry {
   Entry {
     code: code(digits),
     description: none,
     from: day(from),
     through: through.map(text => day(text)),
     rate: :percent(percent),
+    minimum: none,
   }
 }
 
@@ -66,4 +67,29 @@ test "only the first twenty of the longer codes are listed" {
   entries = List.filled_by(25, i => entry("84{(25 - i).zero_pad(2)}", 5))
   longer_codes = List.filled_by(20, i => code("84{(i + 1).zero_pad(2)}"))
   expect refusal(entries, "84") == :code_too_short(LongerCodes { longer_codes, more: 5 })
+}
+
+test "a different minimum is a different rate" {
+  entries = [entry("24", 100), Entry { ..entry("2401", 100), minimum: :per_kg(20) }]
+  expect refusal(entries, "24") == asks_for(["2401"])
+}
+
+test "the minimum is charged only when it's more than the rate" {
+  tobacco = Entry { ..entry("2401", 100), minimum: :per_kg(20) }
+  (customs_value, duty): (Amount, Duty) = each(
+    (199.99, Duty { amount: 200, basis: :minimum }),
+    (200, Duty { amount: 200, basis: :rate }),
+    (200.01, Duty { amount: 200.01, basis: :rate }),
+  )
+  expect tobacco.duty_on(Measures { customs_value, kg: 10, quantity: none }) == duty
+}
+
+test "a minimum by quantity isn't skipped when the count is missing" {
+  per_stick = Charge.per_unit(charge.UnitPrice { unit: "stick", dirhams: 0.1 })
+  cigarettes = Entry { ..entry("240220", 100), minimum: per_stick }
+  expect cigarettes.duty_on(Measures {
+    customs_value: 5,
+    kg: 10,
+    quantity: none,
+  }) fails :needs_quantity(_)
 }

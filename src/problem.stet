@@ -8,12 +8,14 @@ const max_listed_codes = 20  // The reply has to fit in one datagram.
 pub type Reason =
   | no_entry
   | code_too_short(LongerCodes)
+  | needs_quantity(MissingQuantity)
   | no_exchange_rate(MissingRate)
   | no_value
   | too_large
 
 pub Reason is Json { tag = :member("problem") }
 
+pub data MissingQuantity is Json { unit: Text }
 pub data MissingRate is Json { currency: Text }
 
 // The first few of the longer codes that made a short one uncertain, and how many more there are.

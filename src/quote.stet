@@ -1,24 +1,29 @@
 // Works out the duty on a request.
 import json { Json }
 import time { Date }
-import ./entries { Entry }
+import ./charge { Measures }
+import ./entries { Basis, Entry }
 import ./money { Aed, Amount }
 import ./problem { NotQuoted, Problem, Reason }
 import ./request { Line, Request }
 import ./tariff { Tariff }
 import ./valuation { Valuation }
 
-pub data QuotedLine is Json { duty: Amount, customs_value: Valuation, entry: Entry }
+pub data QuotedLine is Json { duty: Amount, basis: Basis, customs_value: Valuation, entry: Entry }
 
 pub data Quote is Json { duty: Aed, customs_value: Valuation, lines: List<QuotedLine> }
+
+fn measures_of(line: Line, customs_value: Valuation) -> Measures {
+  Measures { customs_value: customs_value.total, kg: line.kg, quantity: line.quantity }
+}
 
 fn quote_line(tariff: Tariff, date: Date, line: Line, customs_value: Valuation) -> QuotedLine
     fails Reason {
   claim if succeeds { result.customs_value == customs_value }
 
   entry = entries.find(tariff.entries, line.code, date)
-  duty = entry.rate.on(customs_value.total) else fail :too_large
-  QuotedLine { duty, customs_value, entry }
+  duty = entry.duty_on(measures_of(line, customs_value))
+  QuotedLine { duty: duty.amount, basis: duty.basis, customs_value, entry }
 }
 
 spec fn valuations_in(quoted: Quote) -> [Valuation] { quoted.lines.map(line => line.customs_value) }

@@ -8,7 +8,17 @@ pub const max_lines = 100  // The reply has to fit in one datagram.
 
 pub type Kilograms = ThreePlaces where 0 < it <= 1_000_000_000
 
-pub data Line is Json { code: Code, value: Money, kg: Kilograms }
+// A name that a request and the tariff have to spell alike, so it has just one spelling.
+pub type Label = Text
+  where 1 <= it.size <= 32 and it.bytes.all(is_label_byte),
+    "must be 1 to 32 small letters, digits, hyphens or underscores"
+
+fn is_label_byte(byte: u8) -> Bool { byte is 'a'..='z' | '0'..='9' | '-' | '_' }
+
+pub type Count = ThreePlaces where it > 0
+pub data Quantity is Json { count: Count, unit: Label }
+
+pub data Line is Json { code: Code, value: Money, kg: Kilograms, quantity: Quantity? }
 
 pub type Lines = List<Line> where 1 <= it.size <= max_lines
 
