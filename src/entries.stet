@@ -23,7 +23,7 @@ fn Entry.charges_like(self, other: Entry) -> Bool {
 }
 
 // What settled a line's duty.
-pub type Basis = rate | minimum
+pub type Basis = rate | minimum | exemption
 pub Basis is Json
 
 pub data Duty { amount: Amount, basis: Basis }

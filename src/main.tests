@@ -28,7 +28,7 @@ fn send(client: Str, datagram: Str) -> Text {
 fn request_for(code: Str, dirhams: Int) -> Text {
   """
     \{"date":"2027-01-07","freight":\{"amount":0,"currency":"AED"},
-     "lines":[\{"code":"{code}","value":\{"amount":{dirhams},"currency":"AED"},"kg":1}]}
+     "lines":[\{"code":"{code}","value":\{"amount":{dirhams},"currency":"AED"},"kg":1,"origin":"CN"}]}
     """
 }
 

@@ -1,29 +1,79 @@
 // Works out the duty on a request.
 import json { Json }
-import time { Date }
 import ./charge { Measures }
-import ./entries { Basis, Entry }
+import ./code { Code }
+import ./entries { Basis, Duty, Entry }
+import ./exemptions { Consignment }
 import ./money { Aed, Amount }
 import ./problem { NotQuoted, Problem, Reason }
-import ./request { Line, Request }
+import ./request { Label, Line, Request }
 import ./tariff { Tariff }
 import ./valuation { Valuation }
 
-pub data QuotedLine is Json { duty: Amount, basis: Basis, customs_value: Valuation, entry: Entry }
+pub data QuotedLine is Json {
+  code: Code,
+  duty: Amount,
+  basis: Basis,
+  exemption: Label?,
+  customs_value: Valuation,
+  entry: Entry,
+}
 
 pub data Quote is Json { duty: Aed, customs_value: Valuation, lines: List<QuotedLine> }
 
-fn measures_of(line: Line, customs_value: Valuation) -> Measures {
-  Measures { customs_value: customs_value.total, kg: line.kg, quantity: line.quantity }
+// All that the tariff says about one line of a quote.
+spec fn is_by_tariff(
+  quoted: QuotedLine,
+  line: Line,
+  consignment: Consignment,
+  tariff: Tariff,
+) -> Bool {
+  measures = Measures {
+    customs_value: quoted.customs_value.total,
+    kg: line.kg,
+    quantity: line.quantity,
+  }
+
+  quoted.code == line.code
+    and entries.is_most_specific(quoted.entry, tariff.entries, line.code, consignment.date)
+    and not entries.hides_other_rates(quoted.entry, tariff.entries, line.code, consignment.date)
+    and if quoted.exemption is some(name) {
+      quoted.duty == 0 and any exemption in tariff.exemptions {
+        exemption.name == name
+          and exemptions.qualifies(exemption, line.code.digits, line, consignment)
+      }
+    } else {
+      exemptions.is_dutiable(tariff.exemptions, line, consignment)
+        and entries.is_duty_under(quoted.entry, measures, quoted.duty)
+    }
 }
 
-fn quote_line(tariff: Tariff, date: Date, line: Line, customs_value: Valuation) -> QuotedLine
-    fails Reason {
+fn quote_line(
+  tariff: Tariff,
+  consignment: Consignment,
+  line: Line,
+  customs_value: Valuation,
+) -> QuotedLine fails Reason {
   claim if succeeds { result.customs_value == customs_value }
+  claim if succeeds { is_by_tariff(result, line, consignment, tariff) }
 
-  entry = entries.find(tariff.entries, line.code, date)
-  duty = entry.duty_on(measures_of(line, customs_value))
-  QuotedLine { duty: duty.amount, basis: duty.basis, customs_value, entry }
+  entry = entries.find(tariff.entries, line.code, consignment.date)
+  exemption = exemptions.find(tariff.exemptions, line, consignment)?.name
+  measures = Measures { customs_value: customs_value.total, kg: line.kg, quantity: line.quantity }
+  duty = if exemption is none {
+    entry.duty_on(measures)
+  } else {
+    Duty { amount: 0, basis: :exemption }
+  }
+
+  QuotedLine {
+    code: line.code,
+    duty: duty.amount,
+    basis: duty.basis,
+    exemption,
+    customs_value,
+    entry,
+  }
 }
 
 spec fn valuations_in(quoted: Quote) -> [Valuation] { quoted.lines.map(line => line.customs_value) }
@@ -48,14 +98,28 @@ pub fn quote(tariff: Tariff, request: Request) -> Quote fails NotQuoted {
     )
   }
 
+  claim if succeeds {
+    every i, line in request.lines {
+      is_by_tariff(
+        result.lines[i],
+        line,
+        Consignment { date: request.date, customs_value: result.customs_value.total },
+        tariff,
+      )
+    }
+  }
+
   valued = valuation.value(request, tariff.exchange_rates)
+  consignment = Consignment { date: request.date, customs_value: valued.whole.total }
   var lines = List<QuotedLine>(), problems = List<Problem>()
   for index, line in request.lines {
     invariant if problems.is_empty() {
-      lines.map(quoted => quoted.customs_value) == valued.lines[..index]
+      lines.map(quoted => quoted.customs_value) == valued.lines[..index] and every i in 0..index {
+        is_by_tariff(lines[i], request.lines[i], consignment, tariff)
+      }
     }
 
-    quoted = quote_line(tariff, request.date, line, valued.lines[index]) catch reason {
+    quoted = quote_line(tariff, consignment, line, valued.lines[index]) catch reason {
       problems.push(Problem.on_line(index, reason))
       continue
     }

@@ -3,6 +3,7 @@ import json { Json }
 import time { Date }
 import ./code { Code }
 import ./money { Money, ThreePlaces }
+import ./period
 
 pub const max_lines = 100  // The reply has to fit in one datagram.
 
@@ -18,7 +19,21 @@ fn is_label_byte(byte: u8) -> Bool { byte is 'a'..='z' | '0'..='9' | '-' | '_' }
 pub type Count = ThreePlaces where it > 0
 pub data Quantity is Json { count: Count, unit: Label }
 
-pub data Line is Json { code: Code, value: Money, kg: Kilograms, quantity: Quantity? }
+pub type Country = Text
+  where it.size == 2 and it.bytes.all(byte => byte is 'A'..='Z'), "must be two capital letters"
+
+// A certificate or a permit that the clerk holds for a line.
+pub data Document is Json { kind: Label, from: Date?, through: Date? }
+  where period.is_in_order(@from, @through), "must not end before it begins"
+
+pub data Line is Json {
+  code: Code,
+  value: Money,
+  kg: Kilograms,
+  origin: Country,
+  quantity: Quantity?,
+  documents: List<Document> = [],
+}
 
 pub type Lines = List<Line> where 1 <= it.size <= max_lines
 

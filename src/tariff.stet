@@ -2,18 +2,24 @@
 import json { Json }
 import ./entries { Entry }
 import ./exchange { ExchangeRate }
+import ./exemptions { Exemption }
 import ./period { Term }
 
-pub data Tariff is Json { entries: List<Entry>, exchange_rates: List<ExchangeRate> = [] }
+pub data Tariff is Json {
+  entries: List<Entry>,
+  exchange_rates: List<ExchangeRate> = [],
+  exemptions: List<Exemption> = [],
+}
 
 // Something in the tariff that could be read in two ways.
-pub type Ambiguity = two_entries(Term) | two_exchange_rates(Term)
+pub type Ambiguity = two_entries(Term) | two_exchange_rates(Term) | no_conditions(Text)
 
 pub Ambiguity is Shown {
   fn text(self) -> LogLine {
     match self {
       :two_entries(term) => "code {term.name} has two entries on {term.from}"
       :two_exchange_rates(term) => "{term.name} has two exchange rates on {term.from}"
+      :no_conditions(name) => "the exemption {name} has no conditions, so nothing would pay duty"
     }
   }
 }
@@ -29,7 +35,8 @@ fn Tariff.ambiguity(self) -> Ambiguity? {
   })
 
   if period.find_overlap(rate_terms) is some(term) { return :two_exchange_rates(term) }
-  none
+  unconditional = try @exemptions.first_where(exemption => not exemption.has_conditions())
+  :no_conditions(unconditional.name)
 }
 
 // A misspelled field is refused, since skipping it could drop an end date or a condition.

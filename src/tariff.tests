@@ -39,3 +39,14 @@ test "a foreign currency has one rate on a day, which is more than nothing" {
   expect with_rates([dollar.replace("3.6725", "0")]).contains("exchange_rates[0].dirhams")
   expect with_rates([dollar.replace("USD", "AED")]).contains("must not be AED")
 }
+
+fn with_exemption(conditions: Str) -> Text {
+  verdict(`{"entries":[],"exemptions":[{"name":"gcc","from":"2020-01-01"` + conditions + "}]}")
+}
+
+test "an exemption needs a condition, and one that's empty or misspelled is refused" {
+  expect with_exemption(`,"origins":["SA"]`) == "ok"
+  expect with_exemption("").contains("has no conditions")
+  mistake = each(`"codes":[]`, `"documents":[]`, `"document":["origin"]`)
+  expect with_exemption(`,"origins":["SA"],` + mistake).contains("exemptions[0]")
+}

@@ -3,7 +3,7 @@ import ./request { Kilograms }
 import ./samples { cash, code, day }
 
 fn line(dirhams: Figure, kg: Kilograms) -> Line {
-  Line { code: code("84"), value: cash(dirhams), kg, quantity: none }
+  Line { code: code("84"), value: cash(dirhams), kg, origin: "CN", quantity: none }
 }
 
 fn shipment(lines: [Line], freight: Money, insurance: Money = cash(0)) -> Request {
