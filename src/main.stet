@@ -27,7 +27,7 @@ fn next_datagram(socket: net.Socket) -> tasks.Next<Datagram> {
 }
 
 fn answer(socket: net.Socket, tariff: Tariff, datagram: Datagram) {
-  reply = protocol.reply_to(tariff, datagram.bytes)
+  reply = protocol.reply_to(tariff, datagram.bytes) else return
   _ = Udp.reply(socket, datagram.sender, reply)  // If it's lost, the client asks again.
 }
 

@@ -1,4 +1,5 @@
 // These tests run the real main on a simulated network and clock.
+import tasks
 import server/scenarios { checkpoint, run_command, send_sigterm, udp_connect_to, write_bytes }
 
 with scenarios
@@ -41,14 +42,14 @@ test "a request gets a quote" {
 test "goods that the tariff doesn't list get no quote" {
   with_server(() => {
     expect send("clerk", request_for("0803", 1000))
-      == `{"status":"not_quoted","problems":[{"problem":"no_entry","line":1}]}`
+      == `{"status":"not_quoted","problems":[{"problem":"no_entry","line":1}]}` + "\n"
   })
 }
 
 test "the server asks for a more detailed code" {
   with_server(() => {
     expect send("clerk", request_for("84", 1000))
-      .ends_with(`[{"problem":"code_too_short","line":1,"longer_codes":["8471"],"more":0}]}`)
+      .ends_with(`[{"problem":"code_too_short","line":1,"longer_codes":["8471"],"more":0}]}` + "\n")
   })
 }
 
@@ -56,6 +57,23 @@ test "a bad request is refused, and the server carries on" {
   with_server(() => {
     expect send("clerk", request_for("803", 1000)).starts_with(`{"status":"bad_request"`)
     expect send("clerk", request_for("8450", 1000)).starts_with(`{"status":"quoted"`)
+  })
+}
+
+test "a stray datagram gets no reply" {
+  with_server(() => { expect send("stranger", "hello".repeat(100)) == "" })
+}
+
+test "clerks who ask at the same time each get their own quote, and the same one again" {
+  with_server(() => {
+    replies = simulate(only: [], () => {
+      tasks.map_index(3, i => send("clerk-{i}", request_for("8450", 100 * (i + 1))))
+    })
+
+    for i, reply in replies {
+      expect reply.starts_with("\{\"status\":\"quoted\",\"duty\":{5 * (i + 1)}.00,")
+      expect send("clerk-{i}", request_for("8450", 100 * (i + 1))) == reply
+    }
   })
 }
 

@@ -1,26 +1,73 @@
 // A request is one JSON object in one datagram, and so is its reply. Nothing is remembered between
 // them, so a client whose datagram is lost just sends it again.
+import format
 import json { Json }
 import ./problem { NotQuoted }
 import ./quote { Quote }
-import ./request { Request }
+import ./request { Id, Request }
 import ./tariff { Tariff }
 
 pub const max_datagram_size = 65_507  // the most that UDP carries over IPv4
 
-data BadRequest { message: Text }
+// A sender's address can be forged, so a reply is at most this many times the size of its request,
+// as in QUIC. A client gets a longer one by padding its request with spaces.
+const max_growth = 3
 
-type Outcome = quoted(Quote) | not_quoted(NotQuoted) | bad_request(BadRequest)
+const max_message_size = 300  // A message can quote the request.
+
+data BadRequest { message: Text }
+data Padding { pad_to: Int }
+
+type Outcome =
+  | quoted(Quote)
+  | not_quoted(NotQuoted)
+  | bad_request(BadRequest)
+  | needs_padding(Padding)
+
 Outcome is Json { tag = :member("status") }
+
+data Reply is Json { id: Id?, outcome: format.Flat<Outcome> }
+
+// This can often be read even from a bad request, so that its refusal can be matched to it.
+data Envelope is Json { id: Id? }
+
+// Every reply begins with its status. Two servers that answered each other's would never stop.
+fn is_request(datagram: [u8]) -> Bool {
+  datagram.trim_start().starts_with("\{") and not datagram.starts_with(`{"status":`)
+}
 
 fn outcome_of(tariff: Tariff, datagram: [u8]) -> Outcome {
   request = json.decode_strict<Request>(datagram) catch e {
-    return :bad_request(BadRequest { message: e.public_message() })
+    return :bad_request(BadRequest { message: e.public_message().first_bytes(max_message_size) })
   }
 
   :quoted(quote.quote(tariff, request) catch refusal { return :not_quoted(refusal) })
 }
 
-pub fn reply_to(tariff: Tariff, datagram: [u8]) -> Text {
-  json.encode(outcome_of(tariff, datagram))
+fn encode(id: Id?, outcome: Outcome) -> Text {
+  json.encode(Reply { id, outcome: format.Flat(outcome) }) + "\n"
+}
+
+// Descriptions are the only part of a reply whose size has no limit, so they make room if need be.
+fn encode_to_fit(id: Id?, take outcome: Outcome) -> Text {
+  in_full = encode(id, outcome)
+  if in_full.size <= max_datagram_size { return in_full }
+  if edit outcome is :quoted(quoted) {
+    for edit line in quoted.lines { line.entry.description = none }
+  }
+
+  encode(id, outcome)
+}
+
+// Returns none if the datagram should get no reply.
+pub fn reply_to(tariff: Tariff, datagram: [u8]) -> Text? {
+  claim if result is some(sent) { sent.size <= 3 * datagram.size }
+
+  if not is_request(datagram) { return none }
+  id = json.try_decode<Envelope>(datagram.utf8_lossy())?.id
+  reply = encode_to_fit(id, outcome_of(tariff, datagram))
+  allowance = max_growth * datagram.size
+  if reply.size <= allowance { return reply }
+  notice = encode(id, :needs_padding(Padding { pad_to: reply.size.ceil_div(max_growth) }))
+  if notice.size <= allowance { notice } else { none }
 }

@@ -37,10 +37,14 @@ pub data Line is Json {
 
 pub type Lines = List<Line> where 1 <= it.size <= max_lines
 
+// A client may name its request, to tell which one a late reply belongs to.
+pub type Id = Text where it.size <= 64
+
 pub type FreightBasis = weight | value
 
 // Freight has no default, since a clerk who forgot it would get too low an estimate.
 pub data Request is Json {
+  id: Id?,
   date: Date,
   freight: Money,
   freight_by: FreightBasis = :weight,

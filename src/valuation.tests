@@ -7,7 +7,7 @@ fn line(dirhams: Figure, kg: Kilograms) -> Line {
 }
 
 fn shipment(lines: [Line], freight: Money, insurance: Money = cash(0)) -> Request {
-  Request { date: day("2027-01-07"), freight, insurance, lines }
+  Request { id: none, date: day("2027-01-07"), freight, insurance, lines }
 }
 
 fn freights(valued: Valuations) -> List<Amount> { valued.lines.map(figures => figures.freight) }

@@ -1,0 +1,130 @@
+import ./charge
+import ./entries
+import ./money
+import ./samples
+import ./valuation
+
+fn desk(description: Str = "Machinery") -> Tariff {
+  tariff.parse(
+    `{"entries":[{"code":"84","from":"2020-01-01","rate":{"percent":5},"description":`
+      + json.quote(description)
+      + "}]}"
+  )
+}
+
+const washer = `{"code":"8450","value":{"amount":1000,"currency":"AED"},"kg":60,"origin":"KR"}`
+
+fn request_with(lines: [Str], freight: Int = 100) -> Text {
+  `{"id":"q1","date":"2027-01-07","freight":{"amount":`
+    + "{freight}"
+    + `,"currency":"AED"},"lines":[`
+    + lines.join(",")
+    + "]}"
+}
+
+fn answer(tariff: Tariff, datagram: Str) -> Text { reply_to(tariff, datagram) else "" }
+
+test "a quote has the request's id, the totals, and each line's duty and entry" {
+  figures = `"customs_value":{"goods":1000.00,"freight":100.00,"insurance":0.00,"total":1100.00}`
+  expect answer(desk(), request_with([washer]))
+    == `{"status":"quoted","id":"q1","duty":55.00,`
+      + figures
+      + `,"lines":[{"code":"8450","duty":55.00,"basis":"rate",`
+      + figures
+      + `,"entry":{"code":"84","description":"Machinery","from":"2020-01-01",`
+      + `"rate":{"percent":5.0000}}}]}`
+      + "\n"
+}
+
+test "every line that can't be quoted is named, and no total is given" {
+  bananas = washer.replace("8450", "0803")
+  expect answer(desk(), request_with([bananas, washer, bananas]))
+    == `{"status":"not_quoted","id":"q1","problems":`
+      + `[{"problem":"no_entry","line":1},{"problem":"no_entry","line":3}]}`
+      + "\n"
+}
+
+test "a bad request's refusal has its id, and says where the mistake is" {
+  (right, wrong, place) = each(
+    ("8450", "845", "lines[0].code"),
+    (`"kg":60`, `"kg":0`, "lines[0].kg"),
+    ("1000", "1000.001", "lines[0].value"),
+    ("KR", "Korea", "lines[0].origin"),
+    ("2027-01-07", "2027-02-29", "date"),
+    (`"freight"`, `"frieght"`, "frieght"),
+  )
+  reply = answer(desk(), request_with([washer]).replace(right, wrong))
+  expect reply.starts_with(`{"status":"bad_request","id":"q1",`) and reply.contains(place)
+}
+
+test "a request has from one to a hundred lines" {
+  (count, status) = each((0, "bad_request"), (100, "quoted"), (101, "bad_request"))
+  sent = request_with(List.filled(count, washer)).pad_end(max_datagram_size)
+  expect answer(desk(), sent).starts_with("\{\"status\":\"{status}\"")
+}
+
+test "a long reply is sent only to a request that's padded to a third of its size" {
+  wordy = desk("x".repeat(2000))
+  sent = request_with([washer])
+  notice = json.parse(answer(wordy, sent))
+  expect notice.at("status").text() == "needs_padding" and notice.at("id").text() == "q1"
+  size = notice.at("pad_to").int()
+  expect answer(wordy, sent.pad_end(size)).starts_with(`{"status":"quoted"`)
+  expect answer(wordy, sent.pad_end(size - 1)).starts_with(`{"status":"needs_padding"`)
+}
+
+test "what isn't a request gets no reply, and nor does one of the server's own replies" {
+  expect reply_to(desk(), each("", "\{}", "GET / HTTP/1.1".pad_end(500))) is none
+  sent = each(request_with([washer]), request_with([]), "\{".pad_end(20), "\{".pad_end(500))
+  expect reply_to(desk(), answer(desk(), sent).pad_end(500)) is none
+  expect answer(desk(), sent) != ""
+}
+
+test "descriptions are left out if a quote wouldn't fit in a datagram with them" {
+  sent = request_with(List.filled(100, washer)).pad_end(max_datagram_size)
+  expect answer(desk("x".repeat(400)), sent).count("description") == 100
+  reply = answer(desk("x".repeat(500)), sent)
+  expect reply.starts_with(`{"status":"quoted"`) and not reply.contains("description")
+}
+
+test "the longest possible replies fit in a datagram" {
+  longest = "x".repeat(32)
+  most = money.Amount(100_000_000_000)
+  price = charge.Charge.per_unit(charge.UnitPrice { unit: longest, dirhams: 900_000_000_000_000 })
+  code = samples.code("123456789012")
+  date = samples.day("2027-01-07")
+  third = money.Amount(30_000_000_000)
+  customs_value = valuation.Valuation {
+    goods: third,
+    freight: third,
+    insurance: third,
+    total: third * 3,
+  }
+
+  entry = entries.Entry {
+    code,
+    description: longest.repeat(99),
+    from: date,
+    through: date,
+    rate: price,
+    minimum: price,
+  }
+
+  line = quote.QuotedLine {
+    code,
+    duty: most,
+    basis: :exemption,
+    exemption: longest,
+    customs_value,
+    entry,
+  }
+
+  lines = List.filled(request.max_lines, line)
+  codes = List.filled_by(9999, i => samples.code("12345678{i.zero_pad(4)}"))
+  too_short = problem.Problem.on_line(99, :code_too_short(problem.LongerCodes.of(codes)))
+  outcome: Outcome = each(
+    :quoted(Quote { duty: money.Aed(most) * 100, customs_value, lines }),
+    :not_quoted(NotQuoted { problems: List.filled(request.max_lines, too_short) }),
+  )
+  expect encode_to_fit("\0".repeat(64), outcome).size <= max_datagram_size
+}
