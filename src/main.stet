@@ -2,6 +2,8 @@
 //
 // A UDP server that estimates the customs duty on goods leaving a free zone.
 
+must only panic explicitly
+
 import cli
 import io
 import net

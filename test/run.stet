@@ -1,0 +1,81 @@
+// Tries the built server on real sockets, with a tariff of national size and the largest requests.
+// It runs in an empty folder, with the program's path in PROGRAM and a free port in PORT.
+import exec
+import io
+import json
+import net
+import settings
+import tasks
+import unix
+
+const code_count = 15_000
+const max_datagram_size = 65_507
+
+// The codes are spread over 97 chapters.
+fn code_at(index: Int) -> Text { "{(index % 97 + 1).zero_pad(2)}{index.zero_pad(10)}" }
+
+// Each code has three past rates, and is now at 5%.
+fn large_tariff() -> Text {
+  var entries = List<Text>()
+  for index in 0..code_count {
+    head = "\{\"code\":\"{code_at(index)}\",\"description\":\"{"goods ".repeat(30)}\""
+    for year in 2024..2027 {
+      dates = "\"from\":\"{year}-01-01\",\"through\":\"{year}-12-31\""
+      entries.push("{head},{dates},\"rate\":\{\"percent\":9}}")
+    }
+
+    entries.push("{head},\"from\":\"2027-01-01\",\"rate\":\{\"percent\":5}}")
+  }
+
+  "\{\"entries\":[{entries.join(",")}]}"
+}
+
+// A hundred lines of 999 dirhams, with a dirham of freight on each.
+fn largest_request(id: Str, code: fn(Int) -> Text) -> Text {
+  rest = `"value":{"amount":999,"currency":"AED"},"kg":1,"origin":"CN"`
+  lines = List.filled_by(100, i => "\{\"code\":\"{code(i)}\",{rest}}").join(",")
+  head = `"date":"2027-01-07","freight":{"amount":100,"currency":"AED"}`
+  "\{\"id\":\"{id}\",{head},\"lines\":[{lines}]}".pad_end(max_datagram_size)
+}
+
+fn ask(port: net.Port, request: Str) -> Text {
+  :ok(socket) = Udp.connect("127.0.0.1", port) else panic("no socket")
+  if Udp.write(socket, request) is not :sent { panic("the request wasn't sent") }
+  var reply = List<u8>()
+  received = tasks.limit_waits(30s, () => Udp.receive(socket, edit reply, max_datagram_size))
+  if received is not :ok(_, _) { panic("no reply") }
+  reply.utf8_lossy()
+}
+
+fn main() {
+  program = Env.get("PROGRAM") else panic("PROGRAM isn't set")
+  port = settings.port("PORT") else panic("PORT isn't set")
+  io.save("tariff.json", large_tariff())
+  command = exec.any_program(program, ["--listen", "127.0.0.1:{port}", "--tariff", "tariff.json"])
+  :started(server) = exec.start(command, exec.Start { output: :pipe, error: :inherit })
+    else panic("the server didn't start")
+  if Exec.stream(server, :output)?.next() is none { panic("the server didn't start") }
+
+  // Two of the largest datagrams fit in the smallest usual socket buffer, so neither is lost.
+  for round in 0..5 {
+    _ = tasks.map_index(2, clerk => {
+      id = "{round}-{clerk}"
+      reply = ask(port, largest_request(id, i => code_at(i * 149 + round)))
+      if not reply.starts_with("\{\"status\":\"quoted\",\"id\":\"{id}\",\"duty\":5000.00,") {
+        panic("wrong quote")
+      }
+    })
+  }
+
+  asked = json.parse(ask(port, largest_request("short", _ => "01")))
+  last = asked.at("problems").item(99)
+  if last.at("problem").text() != "code_too_short" or last.at("more").int() != 135 {
+    panic("a chapter wasn't asked about")
+  }
+
+  // On Windows, :term is a kill.
+  stopped = exec.stop(server, :term, 10s)
+  if stopped is not :exited(0) and Process.system() is not :windows {
+    panic("the server didn't stop cleanly")
+  }
+}
