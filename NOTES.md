@@ -18,3 +18,15 @@ SPEC.md is a brief, so these were decided without the desk. Each is worth confir
 5. I get an exemption only if all of its conditions are met on my date, and then I do get it.
 6. My money is converted at the rate for my date. If there's no such rate, I get no quote.
 7. Nobody can use the server to flood someone else.
+
+## Other rules
+- Each share is rounded down, and the spare fils go to the lines that lost the most by that. In a tie, the earlier line gets one.
+- A conversion is rounded to the nearest fils, with a half going up. Freight and insurance are converted once, before they're shared.
+- An amount can't have more decimal places than its currency, or more than three. A weight or a count may have three, a percentage or a price per kg or unit four, and an exchange rate nine.
+- A weight and a count are more than zero, and a line weighs at most a billion kg. The same weight is used for freight and for duty.
+- Units aren't converted, so a count of cartons doesn't serve for a rate per stick.
+- A problem with an amount or a currency is reported alone, before any code is looked up. After that, every line with a problem is reported.
+- An exempt line still needs an entry and a code that settles it, but no quantity. If several exemptions apply, the first in the tariff is named.
+- More digits are asked for when only some of a code's goods would be exempt, even if their rate is zero.
+- The clerk's word is taken for origins and documents. A document with no dates is valid on any day.
+- If a quote wouldn't fit in a datagram, the entries' descriptions are left out of it.

@@ -1,3 +1,83 @@
 # Customs Duty Quote
 
-A UDP server that estimates the duty on goods leaving a Dubai free zone, from a tariff that the desk supplies.
+A UDP server that estimates the duty on goods leaving a Dubai free zone. It converts a request's amounts to dirhams, spreads freight and insurance over its lines, and charges each line by the most specific entry in the desk's tariff on the given date.
+
+## Running it
+    stet build
+    tmp/main --listen 127.0.0.1:9000 --tariff examples/tariff.json
+
+The sample tariff's rates are made up. To ask for a quote, in bash:
+
+    exec 3<>/dev/udp/127.0.0.1/9000
+    cat examples/request.json >&3
+    dd bs=65507 count=1 status=none <&3
+
+The reply is one line, shown here with just the first of its three items:
+
+    {"status":"quoted","id":"invoice-4471","duty":1208.60,
+     "customs_value":{"goods":7334.50,"freight":367.25,"insurance":50.00,"total":7751.75},
+     "lines":[{"code":"845011","duty":208.60,"basis":"rate",
+       "customs_value":{"goods":4100.00,"freight":44.07,"insurance":27.95,"total":4172.02},
+       "entry":{"code":"84","description":"Machinery","from":"2020-01-01","rate":{"percent":5.0000}}},
+      …]}
+
+The tariff is read at the start, so restart the server after changing it. Anyone who can reach the port may ask, and nothing is encrypted or saved. The exit code is 2 for a bad option or tariff, and 1 if the socket fails.
+
+## Requests
+A request is one JSON object in one datagram, as in examples/request.json. If no reply comes, send it again. A field with `?` may be left out, and an unknown one is refused.
+
+| Field | Holds |
+|-|-|
+| `id`? | Up to 64 bytes, which the reply repeats |
+| `date` | The day whose rates and exemptions apply |
+| `freight`, `insurance`? | An `amount` and its `currency` |
+| `freight_by`? | `"weight"`, the default, or `"value"` |
+| `lines` | 1 to 100 lines, with the fields below |
+| `code` | An even number of digits, from 2 to 12. Dots and spaces are ignored |
+| `value`, `kg` | The whole line's value, as an `amount` and its `currency`, and its weight |
+| `origin` | A country's two capital letters |
+| `quantity`? | A `count` and its `unit` |
+| `documents`? | Each has a `kind`, and is valid `from`? one day `through`? another |
+
+## Replies
+Amounts are in dirhams. The `status` is one of these:
+
+| Status | With |
+|-|-|
+| `quoted` | The totals, and each line's `duty`, `customs_value` and `entry`. Its `basis` is `rate`, `minimum` or `exemption`, and `exemption` names the one that applied |
+| `not_quoted` | `problems`, each with its `problem` and, unless it's about the whole request, its `line`, counted from 1 |
+| `bad_request` | A `message` that says what's wrong and where |
+| `needs_padding` | `pad_to`. Add spaces to the end of the request until it has that many bytes, and send it again |
+
+A sender's address can be forged, so a reply is never more than three times the size of its request. That's the reason for padding. A datagram gets no reply if it doesn't begin with `{`, looks like a reply, or is too small even for `needs_padding`.
+
+| Problem | Means |
+|-|-|
+| `code_too_short` | More digits could change the duty. `longer_codes` has up to 20 codes that make it uncertain, and `more` counts the rest. Send the goods' own full code, whether or not it's one of those |
+| `no_entry` | The tariff has nothing for this code on this date |
+| `needs_quantity` | The entry needs a quantity in this `unit` |
+| `no_exchange_rate` | The tariff has no rate for this `currency` on this date |
+| `no_value` | The goods are worth nothing, to the nearest fils |
+| `too_large` | An amount, a charge or the consignment's value is over 100 billion dirhams |
+
+## The tariff
+It's a JSON file with three lists, as in examples/tariff.json. Every item is in force `from` one day `through`? another, both included. The server won't start if a field is misspelled, or if a code or a currency has two items on one day.
+
+- `entries` have a `code`, a `description`?, a `rate` and a `minimum`?. Each of those two is one of `{"percent":5}`, `{"per_kg":0.25}`, `{"per_unit":{"unit":"stick","dirhams":0.1}}` and `{"per_line":25}`. A percentage is of the line's customs value, which includes its freight and insurance.
+- `exchange_rates`? have a `currency`, and the `dirhams` that one unit of it buys.
+- `exemptions`? have a `name` and at least one condition. The goods have to come under one of the `codes`?, come from one of the `origins`?, and have all of the `documents`?, valid on the date. The whole request's customs value can't be over `max_consignment_value`?.
+
+Units, kinds of document and exemptions are named by up to 32 small letters, digits, hyphens and underscores.
+
+## What's proved and what's tested
+These are proved of every quote that's given, as it stands before it's written as JSON:
+- The lines' freight, insurance and duty add up exactly to their totals.
+- Values, freight and insurance are the request's own, converted to the nearest fils at a rate in force on its date.
+- Each line's entry is in force and covers its code, and no such entry has a longer code.
+- No longer code under a quoted one has an entry in force with a different rate or minimum.
+- An exempt line pays nothing, and meets every condition of its exemption on the date.
+- Any other line meets no exemption, and wouldn't with more digits. It pays the greater of its entry's rate and minimum, to the nearest fils.
+
+It's also proved that no request makes the program's own arithmetic overflow. The limit on a reply's size is checked on every call.
+
+These are only tested: that a request is refused only when it has to be, and for the right reason; that freight is shared by the chosen basis and insurance by value; each line's `basis`; refusing a tariff with overlapping dates; reading and writing JSON; that a reply fits in a datagram; and the server itself. The tests compare replies with a plain model, and run the built server with 60,000 entries and the largest requests.

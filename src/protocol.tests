@@ -128,3 +128,19 @@ test "the longest possible replies fit in a datagram" {
   )
   expect encode_to_fit("\0".repeat(64), outcome).size <= max_datagram_size
 }
+
+const sample_tariff: [u8] = embed "../examples/tariff.json"
+const sample_request: [u8] = embed "../examples/request.json"
+
+// The washers are worth 4100.00, with 44.07 of freight and 27.95 of insurance, and pay 5% of that.
+test "README's example is charged by a rate, a minimum and an exemption" {
+  reply = json.parse(reply_to(tariff.parse(sample_tariff), sample_request) else "")
+  var charged = List<Text>()
+  for line in reply.at("lines").items() {
+    charged.push("{line.at("duty").json()} {line.at("basis").text()}")
+  }
+
+  expect charged == ["208.60 rate", "1000.00 minimum", "0.00 exemption"]
+  expect reply.at("lines").item(2).at("exemption").text() == "gcc-origin"
+  expect reply.at("duty").json() == "1208.60"
+}
