@@ -65,7 +65,7 @@ It's a JSON file with three lists, as in examples/tariff.json. Every item is in 
 
 - `entries` have a `code`, a `description`?, a `rate` and a `minimum`?. Each of those two is one of `{"percent":5}`, `{"per_kg":0.25}`, `{"per_unit":{"unit":"stick","dirhams":0.1}}` and `{"per_line":25}`. A percentage is of the line's customs value, which includes its freight and insurance.
 - `exchange_rates`? have a `currency`, and the `dirhams` that one unit of it buys.
-- `exemptions`? have a `name` and at least one condition. The goods have to come under one of the `codes`?, come from one of the `origins`?, and have all of the `documents`?, valid on the date. The whole request's customs value can't be over `max_consignment_value`?.
+- `exemptions`? have a `name` and at least one condition. The goods have to come under one of the `codes`?, come from one of the `origins`?, and have all of the `documents`?, valid on the date. The whole request's customs value can't be over `max_consignment_value`?. Leave out a condition or an end date that doesn't apply, since a null or an empty list in an exemption is refused.
 
 Units, kinds of document and exemptions are named by up to 32 small letters, digits, hyphens and underscores.
 

@@ -13,7 +13,7 @@ pub type Countries = List<Country> where it.size >= 1
 pub type DocumentKinds = List<Label> where it.size >= 1
 
 // A condition that's left out isn't asked for.
-pub data Exemption is Json {
+pub data Exemption {
   name: Label,
   from: Date,
   through: Date?,
@@ -22,6 +22,9 @@ pub data Exemption is Json {
   documents: DocumentKinds?,       // The line has all of these, and each is valid on the date.
   max_consignment_value: Amount?,  // The whole request's customs value is no more than this.
 } where period.is_in_order(@from, @through), "must not end before it begins"
+
+// A null is as unclear as an empty list, and may be a cell that the desk forgot to fill in.
+pub Exemption is Json { null_is_none = false }
 
 pub fn Exemption.has_conditions(self) -> Bool {
   @codes is not none

@@ -47,6 +47,13 @@ fn with_exemption(conditions: Str) -> Text {
 test "an exemption needs a condition, and one that's empty or misspelled is refused" {
   expect with_exemption(`,"origins":["SA"]`) == "ok"
   expect with_exemption("").contains("has no conditions")
-  mistake = each(`"codes":[]`, `"documents":[]`, `"document":["origin"]`)
+  mistake = each(`"codes":[]`, `"origins":[]`, `"documents":[]`, `"document":["origin"]`)
   expect with_exemption(`,"origins":["SA"],` + mistake).contains("exemptions[0]")
+}
+
+test "a null in an exemption is refused, since dropping that condition would exempt more goods" {
+  field = each("codes", "origins", "documents", "max_consignment_value", "through")
+  other = if field == "codes" { `"origins":["SA"]` } else { `"codes":["84"]` }
+  expect with_exemption(",{other}") == "ok"
+  expect with_exemption(",{other},\"{field}\":null").contains("exemptions[0].{field}")
 }
