@@ -16,7 +16,7 @@ pub data Entry is Json {
   minimum: Charge?,
 } where period.is_in_order(@from, @through), "must not end before it begins"
 
-pub fn Entry.period(self) -> Period { Period { from: @from, through: @through } }
+fn Entry.period(self) -> Period { Period { from: @from, through: @through } }
 
 fn Entry.charges_like(self, other: Entry) -> Bool {
   @rate == other.rate and @minimum == other.minimum
@@ -52,8 +52,25 @@ pub fn Entry.duty_on(self, measures: Measures) -> Duty fails Reason {
   Duty { amount: by_rate, basis: :rate }
 }
 
+spec fn is_in_force(entry: Entry, date: Date) -> Bool {
+  period.is_within(date, entry.from, entry.through)
+}
+
+// Whether no code has two entries on any day.
+pub spec fn has_one_a_day(entries: [Entry]) -> Bool {
+  every j in 0..entries.size {
+    every i in 0..j {
+      if entries[i].code == entries[j].code {
+        every date: Date {
+          not (is_in_force(entries[i], date) and is_in_force(entries[j], date))
+        }
+      }
+    }
+  }
+}
+
 spec fn applies(entry: Entry, code: Code, date: Date) -> Bool {
-  entry.period().has(date) and code.digits.starts_with(entry.code.digits)
+  is_in_force(entry, date) and code.digits.starts_with(entry.code.digits)
 }
 
 // Whether this is the entry for these goods: it applies, and none that applies has a longer code.
@@ -66,7 +83,7 @@ pub spec fn is_most_specific(chosen: Entry, entries: [Entry], code: Code, date: 
 // Whether some of this code's goods have an entry of their own, which charges differently.
 pub spec fn hides_other_rates(chosen: Entry, entries: [Entry], code: Code, date: Date) -> Bool {
   any entry in entries {
-    entry.period().has(date)
+    is_in_force(entry, date)
       and code.is_broader_than(entry.code)
       and (entry.rate != chosen.rate or entry.minimum != chosen.minimum)
   }
@@ -117,4 +134,11 @@ pub proof fn more_digits_keep_the_rate(entries: [Entry], short: Code, full: Code
       }
     }
   }
+}
+
+// Goods have just one most specific entry, so the order of the tariff can't change their duty.
+pub proof fn the_entry_is_unique(entries: [Entry], code: Code, date: Date, a: Entry, b: Entry) {
+  require has_one_a_day(entries)
+  require is_most_specific(a, entries, code, date), is_most_specific(b, entries, code, date)
+  claim a == b
 }

@@ -19,6 +19,21 @@ pub data ExchangeRate is Json {
 
 fn ExchangeRate.period(self) -> Period { Period { from: @from, through: @through } }
 
+spec fn applies(rate: ExchangeRate, currency: Str, date: Date) -> Bool {
+  rate.currency == currency and period.is_within(date, rate.from, rate.through)
+}
+
+// Whether no currency has two rates on any day.
+pub spec fn has_one_a_day(rates: [ExchangeRate]) -> Bool {
+  every j, rate in rates {
+    every i in 0..j {
+      every date: Date {
+        not (applies(rates[i], rate.currency, date) and applies(rate, rate.currency, date))
+      }
+    }
+  }
+}
+
 // A Figure times a rate has twelve decimal places, of which dirhams keep two.
 const parts_per_fils = 10_000_000_000
 
@@ -31,9 +46,7 @@ spec fn is_nearest(converted: Aed, amount: Figure, rate_units: Int) -> Bool {
 pub spec fn is_worth(converted: Aed, given: Money, rates: [ExchangeRate], date: Date) -> Bool {
   if given.currency == "AED" { return is_nearest(converted, given.amount, 1_000_000_000) }
   any rate in rates {
-    rate.currency == given.currency
-      and rate.period().has(date)
-      and is_nearest(converted, given.amount, rate.dirhams.units)
+    applies(rate, given.currency, date) and is_nearest(converted, given.amount, rate.dirhams.units)
   }
 }
 
@@ -49,4 +62,11 @@ pub fn to_dirhams(given: Money, rates: [ExchangeRate], date: Date) -> Amount fai
     else fail :no_exchange_rate(MissingRate { currency: given.currency })
   fils = given.amount.units.mul_div(rate.units, parts_per_fils, :half_up) else fail :too_large
   Amount.of(Aed.units(fils)) else fail :too_large
+}
+
+// Money has just one worth on a day, so the order of the rates can't change a quote.
+pub proof fn the_worth_is_unique(given: Money, rates: [ExchangeRate], date: Date, a: Aed, b: Aed) {
+  require has_one_a_day(rates)
+  require is_worth(a, given, rates, date), is_worth(b, given, rates, date)
+  claim a == b
 }

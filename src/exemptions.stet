@@ -36,10 +36,6 @@ pub fn Exemption.has_conditions(self) -> Bool {
 // What an exemption's conditions ask about, beyond the line itself.
 pub data Consignment { date: Date, customs_value: Amount }
 
-spec fn is_within(date: Date, from: Date?, through: Date?) -> Bool {
-  (if from is some(first) { first <= date }) and (if through is some(last) { date <= last })
-}
-
 // Whether goods that are otherwise like the line's would meet every condition if they had this
 // code.
 pub spec fn qualifies(
@@ -48,7 +44,7 @@ pub spec fn qualifies(
   line: Line,
   consignment: Consignment,
 ) -> Bool {
-  is_within(consignment.date, exemption.from, exemption.through)
+  period.is_within(consignment.date, exemption.from, exemption.through)
     and (if exemption.codes is some(codes) {
       any code in codes { digits.starts_with(code.digits) }
     })
@@ -57,7 +53,7 @@ pub spec fn qualifies(
     and (if exemption.documents is some(kinds) {
       every kind in kinds {
         any held in line.documents {
-          held.kind == kind and is_within(consignment.date, held.from, held.through)
+          held.kind == kind and period.is_within(consignment.date, held.from, held.through)
         }
       }
     })

@@ -5,11 +5,21 @@ import ./exchange { ExchangeRate }
 import ./exemptions { Exemption }
 import ./period { Term }
 
-pub data Tariff is Json {
+// A tariff as the desk wrote it, before it's checked.
+data Draft is Json {
   entries: List<Entry>,
   exchange_rates: List<ExchangeRate> = [],
   exemptions: List<Exemption> = [],
 }
+
+pub type Tariff {
+  pub readonly entries: List<Entry>,
+  pub readonly exchange_rates: List<ExchangeRate>,
+  pub readonly exemptions: List<Exemption>,
+}
+  claim entries.has_one_a_day(@entries)
+  claim exchange.has_one_a_day(@exchange_rates)
+  claim every exemption in @exemptions { exemption.has_conditions() }
 
 // Something in the tariff that could be read in two ways.
 pub type Ambiguity = two_entries(Term) | two_exchange_rates(Term) | no_conditions(Text)
@@ -24,7 +34,7 @@ pub Ambiguity is Shown {
   }
 }
 
-fn Tariff.ambiguity(self) -> Ambiguity? {
+fn Draft.ambiguity(self) -> Ambiguity? {
   entry_terms = @entries.map(entry => {
     Term { name: entry.code.digits, from: entry.from, through: entry.through }
   })
@@ -39,9 +49,19 @@ fn Tariff.ambiguity(self) -> Ambiguity? {
   :no_conditions(unconditional.name)
 }
 
-// A misspelled field is refused, since skipping it could drop an end date or a condition.
-pub fn parse(source: [u8]) -> Tariff {
-  tariff = json.decode_strict<Tariff>(source)
-  if tariff.ambiguity() is some(ambiguity) { fail ambiguity }
-  tariff
+fn accept(take draft: Draft) -> Tariff fails Ambiguity {
+  claim succeeds
+    == (entries.has_one_a_day(draft.entries)
+      and exchange.has_one_a_day(draft.exchange_rates)
+      and draft.exemptions.all(exemption => exemption.has_conditions()))
+
+  if draft.ambiguity() is some(ambiguity) { fail ambiguity }
+  Tariff {
+    entries: draft.entries,
+    exchange_rates: draft.exchange_rates,
+    exemptions: draft.exemptions,
+  }
 }
+
+// A misspelled field is refused, since skipping it could drop an end date or a condition.
+pub fn parse(source: [u8]) -> Tariff { accept(json.decode_strict<Draft>(source)) }
