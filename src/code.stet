@@ -23,5 +23,7 @@ pub fn Code.covers(self, other: Code) -> Bool { other.digits.starts_with(@digits
 
 // Whether `other` names just some of this code's goods.
 pub fn Code.is_broader_than(self, other: Code) -> Bool {
+  claim result == (other.digits.starts_with(@digits) and other != self)
+
   @digits.size < other.digits.size and @covers(other)
 }

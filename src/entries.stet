@@ -40,8 +40,14 @@ pub spec fn is_duty_under(entry: Entry, measures: Measures, amount: Aed) -> Bool
   }
 }
 
+// A duty's basis is the rate if the rate comes to that much, and otherwise it's the minimum.
+pub spec fn basis_under(entry: Entry, measures: Measures, amount: Aed) -> Basis {
+  if charge.comes_to(entry.rate, measures, amount) { :rate } else { :minimum }
+}
+
 pub fn Entry.duty_on(self, measures: Measures) -> Duty fails Reason {
   claim if succeeds { is_duty_under(self, measures, result.amount) }
+  claim if succeeds { result.basis == basis_under(self, measures, result.amount) }
 
   by_rate = @rate.on(measures)
   if @minimum is some(minimum) {

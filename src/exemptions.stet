@@ -59,6 +59,22 @@ pub spec fn qualifies(
     })
 }
 
+// Whether this is the name of the first exemption whose conditions the line meets.
+pub spec fn is_first_met(
+  name: Str,
+  exemptions: [Exemption],
+  line: Line,
+  consignment: Consignment,
+) -> Bool {
+  any i, exemption in exemptions {
+    exemption.name == name
+      and qualifies(exemption, line.code.digits, line, consignment)
+      and every earlier in 0..i {
+        not qualifies(exemptions[earlier], line.code.digits, line, consignment)
+      }
+  }
+}
+
 fn has_valid_document(line: Line, kind: Str, date: Date) -> Bool {
   line.documents.any(held => {
     held.kind == kind and Period { from: held.from, through: held.through }.has(date)
@@ -102,7 +118,9 @@ pub fn find(exemptions: [Exemption], line: Line, consignment: Consignment) -> Ex
     fails Reason {
   claim if succeeds {
     if result is some(granted) {
-      exemptions.has(granted) and qualifies(granted, line.code.digits, line, consignment)
+      exemptions.has(granted)
+        and qualifies(granted, line.code.digits, line, consignment)
+        and is_first_met(granted.name, exemptions, line, consignment)
     } else {
       is_dutiable(exemptions, line, consignment)
     }

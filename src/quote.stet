@@ -38,13 +38,13 @@ spec fn is_by_tariff(
     and entries.is_most_specific(quoted.entry, tariff.entries, line.code, consignment.date)
     and not entries.hides_other_rates(quoted.entry, tariff.entries, line.code, consignment.date)
     and if quoted.exemption is some(name) {
-      quoted.duty == 0 and any exemption in tariff.exemptions {
-        exemption.name == name
-          and exemptions.qualifies(exemption, line.code.digits, line, consignment)
-      }
+      quoted.duty == 0
+        and quoted.basis == :exemption
+        and exemptions.is_first_met(name, tariff.exemptions, line, consignment)
     } else {
       exemptions.is_dutiable(tariff.exemptions, line, consignment)
         and entries.is_duty_under(quoted.entry, measures, quoted.duty)
+        and quoted.basis == entries.basis_under(quoted.entry, measures, quoted.duty)
     }
 }
 
