@@ -90,6 +90,10 @@ pub fn quote(tariff: Tariff, request: Request) -> Quote fails NotQuoted {
   }
 
   claim if succeeds {
+    valuation.is_shared_fairly(valuations_in(result), result.customs_value, request)
+  }
+
+  claim if succeeds {
     valuation.is_as_billed(
       valuations_in(result),
       result.customs_value,

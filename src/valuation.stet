@@ -4,26 +4,13 @@ import ./exchange { ExchangeRate }
 import ./money { Aed, Amount, Money }
 import ./problem { NotQuoted, Problem, Reason }
 import ./request { Line, Request }
+import ./shares { spread }
 
 // The figures for a line, or for a whole consignment.
 pub data Valuation is Json { goods: Amount, freight: Amount, insurance: Amount, total: Amount }
   where @total == @goods + @freight + @insurance
 
 pub data Valuations { lines: List<Valuation>, whole: Valuation }
-
-// Whether `share` is less than a fils away from `cost * part / whole`.
-spec fn is_in_proportion(share: Aed, cost: Aed, part: Int, whole: Int) -> Bool {
-  -whole < share.units * whole - cost.units * part < whole
-}
-
-// The fils that rounding leaves over go to the lines that lost the most by it.
-fn spread(cost: Amount, parts: [Int]) -> List<Aed> {
-  require parts.size > 0, every part in parts { part > 0 }
-  claim result.size == parts.size and result.sum(share => share.units) == cost.units
-  claim every i in 0..parts.size { is_in_proportion(result[i], cost, parts[i], parts.sum()) }
-
-  Aed(cost).split_by_weights(parts) else panic("the parts are positive")
-}
 
 fn refusal(take reason: Reason) -> NotQuoted {
   NotQuoted { problems: [Problem.on_request(reason)] }
@@ -84,10 +71,20 @@ pub spec fn is_as_billed(
     }
 }
 
+// Whether freight is shared by the basis that the request chose, and insurance by value.
+pub spec fn is_shared_fairly(lines: [Valuation], whole: Valuation, request: Request) -> Bool {
+  values = lines.map(line => line.goods.units)
+  weights = request.lines.map(line => line.kg.units)
+  freight_parts = if request.freight_by == :value { values } else { weights }
+  shares.are_fair(lines.map(line => Aed(line.freight)), whole.freight, freight_parts)
+    and shares.are_fair(lines.map(line => Aed(line.insurance)), whole.insurance, values)
+}
+
 // Each bill is converted once and then shared, since converting the shares could gain or lose fils.
 pub fn value(request: Request, rates: [ExchangeRate]) -> Valuations fails NotQuoted {
   claim if succeeds { is_as_billed(result.lines, result.whole, request, rates) }
   claim if succeeds { adds_up(result.lines, result.whole) }
+  claim if succeeds { is_shared_fairly(result.lines, result.whole, request) }
 
   values = goods_values(request, rates)
   freight = cost_of(request.freight, request, rates)
