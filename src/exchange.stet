@@ -50,6 +50,22 @@ pub spec fn is_worth(converted: Aed, given: Money, rates: [ExchangeRate], date: 
   }
 }
 
+// The money's worth in fils, however large. It's none if the currency has no rate on the date.
+pub spec fn worth(given: Money, rates: [ExchangeRate], date: Date) -> Int? {
+  if given.currency == "AED" { return (given.amount.units + 5) / 10 }
+  rate = rates.first_where(listed => applies(listed, given.currency, date)) else return none
+  (given.amount.units * rate.dirhams.units + 5_000_000_000) / 10_000_000_000
+}
+
+// Whether it's true that the money can't be converted, for this reason.
+pub spec fn justifies(reason: Reason, given: Money, rates: [ExchangeRate], date: Date) -> Bool {
+  if worth(given, rates, date) is some(fils) {
+    reason is :too_large and money.is_too_large(fils)
+  } else {
+    reason is :no_exchange_rate(missing) and missing.currency == given.currency
+  }
+}
+
 fn rate_for(rates: [ExchangeRate], currency: Currency, date: Date) -> DirhamsPerUnit? {
   if currency == money.dirham { return 1 }
   rates.first_where(rate => rate.currency == currency and rate.period().has(date))?.dirhams
@@ -57,6 +73,8 @@ fn rate_for(rates: [ExchangeRate], currency: Currency, date: Date) -> DirhamsPer
 
 pub fn to_dirhams(given: Money, rates: [ExchangeRate], date: Date) -> Amount fails Reason {
   claim if succeeds { is_worth(result, given, rates, date) }
+  claim if succeeds { worth(given, rates, date) == result.units }
+  claim if fails reason { justifies(reason, given, rates, date) }
 
   rate = rate_for(rates, given.currency, date)
     else fail :no_exchange_rate(MissingRate { currency: given.currency })

@@ -7,6 +7,8 @@ pub type Aed = Decimal(2)
 // With this limit a consignment's totals can't overflow, whatever its lines hold.
 pub type Amount = Aed where 0 <= it <= 100_000_000_000
 
+pub spec fn is_too_large(fils: Int) -> Bool { fils > 100 * 100_000_000_000 }
+
 pub const dirham = "AED"
 
 pub type Currency = Text

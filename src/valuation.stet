@@ -1,5 +1,6 @@
 // Works out what each line is worth to customs: its goods, and its share of freight and insurance.
 import json { Json }
+import time { Date }
 import ./exchange { ExchangeRate }
 import ./money { Aed, Amount, Money }
 import ./problem { NotQuoted, Problem, Reason }
@@ -11,6 +12,31 @@ pub data Valuation is Json { goods: Amount, freight: Amount, insurance: Amount, 
   where @total == @goods + @freight + @insurance
 
 pub data Valuations { lines: List<Valuation>, whole: Valuation }
+
+// Whether it's true that the line's goods can't be valued, for this reason.
+spec fn justifies_for_goods(reason: Reason, line: Line, rates: [ExchangeRate], date: Date) -> Bool {
+  if reason is :no_value { return exchange.is_worth(0, line.value, rates, date) }
+  exchange.justifies(reason, line.value, rates, date)
+}
+
+spec fn worth_in_all(request: Request, rates: [ExchangeRate]) -> Int {
+  request.lines.sum(line => exchange.worth(line.value, rates, request.date) else 0)
+    + (exchange.worth(request.freight, rates, request.date) else 0)
+    + (exchange.worth(request.insurance, rates, request.date) else 0)
+}
+
+// Whether the request's amounts really have this problem, on the line that it names.
+pub spec fn justifies(problem: Problem, request: Request, rates: [ExchangeRate]) -> Bool {
+  reason = problem.reason.value
+  if problem.line is some(number) {
+    1 <= number <= request.lines.size
+      and justifies_for_goods(reason, request.lines[number - 1], rates, request.date)
+  } else {
+    exchange.justifies(reason, request.freight, rates, request.date)
+      or exchange.justifies(reason, request.insurance, rates, request.date)
+      or (reason is :too_large and money.is_too_large(worth_in_all(request, rates)))
+  }
+}
 
 fn refusal(take reason: Reason) -> NotQuoted {
   NotQuoted { problems: [Problem.on_request(reason)] }
@@ -30,7 +56,12 @@ fn goods_values(request: Request, rates: [ExchangeRate]) -> List<Amount> fails N
   claim if succeeds {
     every i, line in request.lines {
       exchange.is_worth(result[i], line.value, rates, request.date)
+        and exchange.worth(line.value, rates, request.date) == result[i].units
     }
+  }
+
+  claim if fails refused {
+    refused.problems is [only] and justifies(only, request, rates)
   }
 
   var values = List<Amount>()
@@ -85,6 +116,13 @@ pub fn value(request: Request, rates: [ExchangeRate]) -> Valuations fails NotQuo
   claim if succeeds { is_as_billed(result.lines, result.whole, request, rates) }
   claim if succeeds { adds_up(result.lines, result.whole) }
   claim if succeeds { is_shared_fairly(result.lines, result.whole, request) }
+  claim if succeeds {
+    every line in result.lines { line.goods > 0 }
+  }
+
+  claim if fails refused {
+    refused.problems is [only] and justifies(only, request, rates)
+  }
 
   values = goods_values(request, rates)
   freight = cost_of(request.freight, request, rates)
