@@ -47,8 +47,18 @@ pub spec fn comes_to(charge: Charge, measures: Measures, duty: Aed) -> Bool {
   exact(charge, measures) is some(owed) and -500_000 < duty.units * 1_000_000 - owed <= 500_000
 }
 
+// Whether it's true that the charge can't be worked out, for this reason.
+pub spec fn justifies(reason: Reason, charge: Charge, measures: Measures) -> Bool {
+  if exact(charge, measures) is some(owed) {
+    reason is :too_large and money.is_too_large((owed + 500_000) / 1_000_000)
+  } else {
+    reason is :needs_quantity(missing) and charge is :per_unit(price) and missing.unit == price.unit
+  }
+}
+
 pub fn Charge.on(self, measures: Measures) -> Amount fails Reason {
   claim if succeeds { comes_to(self, measures, result) }
+  claim if fails reason { justifies(reason, self, measures) }
 
   fils = match self {
     :percent(percent) => measures.customs_value.units.mul_div(percent.units, 1_000_000, :half_up)

@@ -45,9 +45,16 @@ pub spec fn basis_under(entry: Entry, measures: Measures, amount: Aed) -> Basis 
   if charge.comes_to(entry.rate, measures, amount) { :rate } else { :minimum }
 }
 
+// Whether it's true that the entry's rate or its minimum can't be worked out, for this reason.
+pub spec fn justifies_no_duty(reason: Reason, entry: Entry, measures: Measures) -> Bool {
+  charge.justifies(reason, entry.rate, measures)
+    or (entry.minimum is some(minimum) and charge.justifies(reason, minimum, measures))
+}
+
 pub fn Entry.duty_on(self, measures: Measures) -> Duty fails Reason {
   claim if succeeds { is_duty_under(self, measures, result.amount) }
   claim if succeeds { result.basis == basis_under(self, measures, result.amount) }
+  claim if fails reason { justifies_no_duty(reason, self, measures) }
 
   by_rate = @rate.on(measures)
   if @minimum is some(minimum) {
@@ -95,6 +102,32 @@ pub spec fn hides_other_rates(chosen: Entry, entries: [Entry], code: Code, date:
   }
 }
 
+// Whether `longer` has an entry in force for some of this code's goods, and the code's own entry,
+// if it has one, charges differently.
+spec fn could_change_the_rate(longer: Code, entries: [Entry], code: Code, date: Date) -> Bool {
+  code.is_broader_than(longer) and any entry in entries {
+    entry.code == longer and is_in_force(entry, date) and every own in entries {
+      if is_most_specific(own, entries, code, date) {
+        entry.rate != own.rate or entry.minimum != own.minimum
+      }
+    }
+  }
+}
+
+// Whether it's true that no entry can be chosen for the code, for this reason.
+pub spec fn justifies(reason: Reason, entries: [Entry], code: Code, date: Date) -> Bool {
+  match reason {
+    :no_entry => every entry in entries {
+      if is_in_force(entry, date) {
+        not code.digits.starts_with(entry.code.digits) and not code.is_broader_than(entry.code)
+      }
+    }
+    :code_too_short(asked) => asked.longer_codes.size > 0
+      and every longer in asked.longer_codes { could_change_the_rate(longer, entries, code, date) }
+    else => false
+  }
+}
+
 // Returns the entry with the longest code, of those in force that cover `code`.
 fn most_specific(entries: [Entry], code: Code, date: Date) -> Entry? {
   claim (result is not none) == any entry in entries { applies(entry, code, date) }
@@ -112,6 +145,7 @@ pub fn find(entries: [Entry], code: Code, date: Date) -> Entry fails Reason {
   claim succeeds
     == (most_specific(entries, code, date) is some(chosen)
       and not hides_other_rates(chosen, entries, code, date))
+  claim if has_one_a_day(entries) and fails reason { justifies(reason, entries, code, date) }
 
   narrower = entries.filter(entry => code.is_broader_than(entry.code) and entry.period().has(date))
 

@@ -112,6 +112,24 @@ pub spec fn is_dutiable(exemptions: [Exemption], line: Line, consignment: Consig
   }
 }
 
+// Whether it's true that the line meets no exemption, but would with each of the codes asked about.
+pub spec fn justifies(
+  reason: Reason,
+  exemptions: [Exemption],
+  line: Line,
+  consignment: Consignment,
+) -> Bool {
+  reason is :code_too_short(asked)
+    and asked.longer_codes.size > 0
+    and (every exemption in exemptions {
+      not qualifies(exemption, line.code.digits, line, consignment)
+    })
+    and every longer in asked.longer_codes {
+      line.code.is_broader_than(longer)
+        and any exemption in exemptions { qualifies(exemption, longer.digits, line, consignment) }
+    }
+}
+
 // Returns the first exemption whose conditions the line meets. If there's none, but more digits
 // could lead to one, it asks for them.
 pub fn find(exemptions: [Exemption], line: Line, consignment: Consignment) -> Exemption?
@@ -130,9 +148,19 @@ pub fn find(exemptions: [Exemption], line: Line, consignment: Consignment) -> Ex
     succeeds and result is not none
   }
 
+  claim if fails reason { justifies(reason, exemptions, line, consignment) }
+
   open = exemptions.filter(exemption => exemption.is_open_to(line, consignment))
   if open.first_where(exemption => exemption.covers(line.code)) is some(granted) { return granted }
   narrower = open.flat_map(exemption => exemption.codes_narrower_than(line.code))
+  prove every longer in narrower {
+    any exemption in open { exemption.codes is some(codes) and codes.has(longer) }
+  }
+
+  prove every longer in narrower {
+    any exemption in exemptions { qualifies(exemption, longer.digits, line, consignment) }
+  }
+
   if not narrower.is_empty() { fail :code_too_short(LongerCodes.of(narrower)) }
   none
 }

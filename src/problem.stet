@@ -22,6 +22,9 @@ pub data MissingRate is Json { currency: Text }
 pub data LongerCodes is Json { longer_codes: List<Code>, more: Int }
 
 pub fn LongerCodes.of(codes: [Code]) -> LongerCodes {
+  claim result.longer_codes.is_empty() == codes.is_empty()
+  claim every listed in result.longer_codes { codes.has(listed) }
+
   var sorted = codes.sorted_by(code => code.digits[..])
   sorted.dedup()
   listed = copy sorted.first_items(max_listed_codes)

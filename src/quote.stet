@@ -1,5 +1,6 @@
 // Works out the duty on a request.
 import json { Json }
+import time { Date }
 import ./charge { Measures }
 import ./code { Code }
 import ./entries { Basis, Duty, Entry }
@@ -8,7 +9,7 @@ import ./money { Aed, Amount }
 import ./problem { NotQuoted, Problem, Reason }
 import ./request { Label, Line, Request }
 import ./tariff { Tariff }
-import ./valuation { Valuation }
+import ./valuation { Valuation, Valuations }
 
 pub data QuotedLine is Json {
   code: Code,
@@ -48,6 +49,36 @@ spec fn is_by_tariff(
     }
 }
 
+// Whether it's true that the line can't be quoted, for this reason.
+spec fn justifies(
+  reason: Reason,
+  line: Line,
+  customs_value: Valuation,
+  consignment: Consignment,
+  tariff: Tariff,
+) -> Bool {
+  measures = Measures { customs_value: customs_value.total, kg: line.kg, quantity: line.quantity }
+  entries.justifies(reason, tariff.entries, line.code, consignment.date)
+    or exemptions.justifies(reason, tariff.exemptions, line, consignment)
+    or (exemptions.is_dutiable(tariff.exemptions, line, consignment)
+      and any entry in tariff.entries {
+        entries.is_most_specific(entry, tariff.entries, line.code, consignment.date)
+          and entries.justifies_no_duty(reason, entry, measures)
+      })
+}
+
+// Whether there's a quote for the line that would keep all of the rules.
+spec fn can_be_quoted(
+  line: Line,
+  customs_value: Valuation,
+  consignment: Consignment,
+  tariff: Tariff,
+) -> Bool {
+  any quoted: QuotedLine {
+    quoted.customs_value == customs_value and is_by_tariff(quoted, line, consignment, tariff)
+  }
+}
+
 fn quote_line(
   tariff: Tariff,
   consignment: Consignment,
@@ -56,6 +87,8 @@ fn quote_line(
 ) -> QuotedLine fails Reason {
   claim if succeeds { result.customs_value == customs_value }
   claim if succeeds { is_by_tariff(result, line, consignment, tariff) }
+  claim if fails reason { justifies(reason, line, customs_value, consignment, tariff) }
+  claim succeeds == can_be_quoted(line, customs_value, consignment, tariff)
 
   entry = entries.find(tariff.entries, line.code, consignment.date)
   exemption = exemptions.find(tariff.exemptions, line, consignment)?.name
@@ -77,6 +110,28 @@ fn quote_line(
 }
 
 spec fn valuations_in(quoted: Quote) -> [Valuation] { quoted.lines.map(line => line.customs_value) }
+
+// Whether the problems name just the lines that can't be quoted, each for a true reason.
+spec fn are_the_problems(
+  problems: [Problem],
+  lines: [Line],
+  valued: Valuations,
+  date: Date,
+  tariff: Tariff,
+) -> Bool {
+  consignment = Consignment { date, customs_value: valued.whole.total }
+  lines.size <= valued.lines.size
+    and (every problem in problems {
+      any i, line in lines {
+        problem.line == i + 1
+          and justifies(problem.reason.value, line, valued.lines[i], consignment, tariff)
+      }
+    })
+    and every i, line in lines {
+      can_be_quoted(line, valued.lines[i], consignment, tariff)
+        == every problem in problems { problem.line != i + 1 }
+    }
+}
 
 // Quotes every line or none, since a total that left out a line would mislead.
 pub fn quote(tariff: Tariff, request: Request) -> Quote fails NotQuoted {
@@ -113,6 +168,15 @@ pub fn quote(tariff: Tariff, request: Request) -> Quote fails NotQuoted {
     }
   }
 
+  claim if fails refused { refused.problems.size > 0 }
+  claim if fails refused {
+    if valuation.value(request, tariff.exchange_rates) returns valued {
+      are_the_problems(refused.problems, request.lines, valued, request.date, tariff)
+    } else {
+      refused.problems is [only] and valuation.justifies(only, request, tariff.exchange_rates)
+    }
+  }
+
   valued = valuation.value(request, tariff.exchange_rates)
   consignment = Consignment { date: request.date, customs_value: valued.whole.total }
   var lines = List<QuotedLine>(), problems = List<Problem>()
@@ -122,6 +186,8 @@ pub fn quote(tariff: Tariff, request: Request) -> Quote fails NotQuoted {
         is_by_tariff(lines[i], request.lines[i], consignment, tariff)
       }
     }
+
+    invariant are_the_problems(problems, request.lines[..index], valued, request.date, tariff)
 
     quoted = quote_line(tariff, consignment, line, valued.lines[index]) catch reason {
       problems.push(Problem.on_line(index, reason))
