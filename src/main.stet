@@ -12,6 +12,10 @@ import tasks
 import ./protocol
 import ./tariff { Tariff }
 
+// Nobody can use the server to flood someone else: all that it sends is an answer to a datagram.
+claim never uses network except [net.listen_udp, Udp.receive, Udp.reply]
+claim never uses Udp.reply except [answer]
+
 data Options is cli.Cli {
   listen: net.Address,  // where clerks send their requests
   tariff: cli.File,     // the desk's tariff, in JSON
@@ -20,6 +24,10 @@ data Options is cli.Cli {
 data Datagram { sender: net.Peer, bytes: List<u8> }
 
 fn next_datagram(socket: net.Socket) -> tasks.Next<Datagram> {
+  claim if result is :ok(datagram) {
+    last Udp.receive returned :ok(_, sender) and sender == datagram.sender
+  }
+
   var bytes = List<u8>()
   match Udp.receive(socket, edit bytes, protocol.max_datagram_size) {
     :ok(_, sender) => :ok(Datagram { sender, bytes })
@@ -29,6 +37,11 @@ fn next_datagram(socket: net.Socket) -> tasks.Next<Datagram> {
 }
 
 fn answer(socket: net.Socket, tariff: Tariff, datagram: Datagram) {
+  claim Udp.reply.calls.size <= 1
+  claim before Udp.reply(_, to, sent) {
+    to == datagram.sender and sent.size <= 3 * datagram.bytes.size
+  }
+
   reply = protocol.reply_to(tariff, datagram.bytes) else return
   _ = Udp.reply(socket, datagram.sender, reply)  // If it's lost, the client asks again.
 }
@@ -39,7 +52,12 @@ fn serve(socket: net.Socket, tariff: Tariff) -> Bool {
   tasks.workers<Datagram>(
     limits: tasks.request_limits,
     () => next_datagram(socket),
-    datagram => answer(socket, tariff, datagram),
+    datagram => {
+      claim answer.calls.size == 1
+      claim before answer(_, _, answered) { identical(answered, datagram) }
+
+      answer(socket, tariff, datagram)
+    },
   )
   tasks.is_canceled()
 }

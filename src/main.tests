@@ -64,6 +64,15 @@ test "a stray datagram gets no reply" {
   with_server(() => { expect send("stranger", "hello".repeat(100)) == "" })
 }
 
+test "a small datagram gets a small reply, even after a large one from the same sender" {
+  with_server(() => {
+    small = `{"date":"x"}    `
+    expect send("victim", small.pad_end(5000)).size > 3 * small.size
+    notice = send("victim", small)
+    expect notice.starts_with(`{"status":"needs_padding"`) and notice.size <= 3 * small.size
+  })
+}
+
 test "clerks who ask at the same time each get their own quote, and the same one again" {
   with_server(() => {
     replies = simulate(only: [], () => {

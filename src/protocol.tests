@@ -80,6 +80,18 @@ test "what isn't a request gets no reply, and nor does one of the server's own r
   expect answer(desk(), sent) != ""
 }
 
+test "a damaged request gets no long reply, and can't set two servers answering each other" (
+  at: u8,
+  removed: u8,
+  inserted: List<u8>,
+) {
+  whole = request_with([washer]).into_bytes()
+  sent = concat([whole.first_items(at), inserted, whole[min(Int(at) + removed, whole.size)..]])
+  reply = reply_to(desk(), sent) else ""
+  expect reply.size <= 3 * sent.size
+  expect reply_to(desk(), reply) is none
+}
+
 test "descriptions are left out if a quote wouldn't fit in a datagram with them" {
   sent = request_with(List.filled(100, washer)).pad_end(max_datagram_size)
   expect answer(desk("x".repeat(400)), sent).count("description") == 100
