@@ -3,6 +3,7 @@
 const max_digits = 12
 
 pub type Code { pub readonly digits: Text }
+  claim 2 <= @digits.size <= 12 and every byte in @digits.bytes { byte.is_digit() }
 
 pub Code is Shown, FromText {
   misfit = "must have 2, 4, 6, 8, 10 or 12 digits"

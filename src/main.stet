@@ -39,7 +39,7 @@ fn next_datagram(socket: net.Socket) -> tasks.Next<Datagram> {
 fn answer(socket: net.Socket, tariff: Tariff, datagram: Datagram) {
   claim Udp.reply.calls.size <= 1
   claim before Udp.reply(_, to, sent) {
-    to == datagram.sender and sent.size <= 3 * datagram.bytes.size
+    to == datagram.sender and sent.size <= min(3 * datagram.bytes.size, 65_507)
   }
 
   reply = protocol.reply_to(tariff, datagram.bytes) else return

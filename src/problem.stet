@@ -2,6 +2,8 @@
 import format
 import json { Json }
 import ./code { Code }
+import ./money { Currency }
+import ./request { Label }
 
 const max_listed_codes = 20  // The reply has to fit in one datagram.
 
@@ -15,11 +17,12 @@ pub type Reason =
 
 pub Reason is Json { tag = :member("problem") }
 
-pub data MissingQuantity is Json { unit: Text }
-pub data MissingRate is Json { currency: Text }
+pub data MissingQuantity is Json { unit: Label }
+pub data MissingRate is Json { currency: Currency }
 
 // The first few of the longer codes that made a short one uncertain, and how many more there are.
 pub data LongerCodes is Json { longer_codes: List<Code>, more: Int }
+  where @longer_codes.size <= max_listed_codes
 
 pub fn LongerCodes.of(codes: [Code]) -> LongerCodes {
   claim result.longer_codes.is_empty() == codes.is_empty()

@@ -56,12 +56,15 @@ fn encode_to_fit(id: Id?, take outcome: Outcome) -> Text {
     for edit line in quoted.lines { line.entry.description = none }
   }
 
-  encode(id, outcome)
+  // json.encode claims nothing about its size, so the proof needs this test.
+  shortened = encode(id, outcome)
+  if shortened.size > max_datagram_size { panic("a reply without descriptions fits in a datagram") }
+  shortened
 }
 
 // Returns none if the datagram should get no reply.
 pub fn reply_to(tariff: Tariff, datagram: [u8]) -> Text? {
-  claim if result is some(sent) { sent.size <= 3 * datagram.size }
+  claim if result is some(sent) { sent.size <= min(3 * datagram.size, 65_507) }
 
   if not is_request(datagram) { return none }
   id = json.try_decode<Envelope>(datagram.utf8_lossy())?.id

@@ -141,6 +141,25 @@ test "the longest possible replies fit in a datagram" {
   expect encode_to_fit("\0".repeat(64), outcome).size <= max_datagram_size
 }
 
+// The parts are generated, so this also covers a field or a problem that's added later.
+test "a hundred of any line, or of any problem, fit in a datagram" (
+  line: quote.QuotedLine,
+  refusal: problem.Problem,
+  duty: money.Aed,
+) {
+  var wordy = line
+  wordy.entry.description = "x".repeat(700)
+  outcome: Outcome = each(
+    :quoted(Quote {
+      duty,
+      customs_value: line.customs_value,
+      lines: List.filled(request.max_lines, wordy),
+    }),
+    :not_quoted(NotQuoted { problems: List.filled(request.max_lines, refusal) }),
+  )
+  expect encode_to_fit("\0".repeat(64), outcome).size <= 65_507
+}
+
 const sample_tariff: [u8] = embed "../examples/tariff.json"
 const sample_request: [u8] = embed "../examples/request.json"
 

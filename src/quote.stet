@@ -168,7 +168,7 @@ pub fn quote(tariff: Tariff, request: Request) -> Quote fails NotQuoted {
     }
   }
 
-  claim if fails refused { refused.problems.size > 0 }
+  claim if fails refused { 1 <= refused.problems.size <= request.lines.size }
   claim if fails refused {
     if valuation.value(request, tariff.exchange_rates) returns valued {
       are_the_problems(refused.problems, request.lines, valued, request.date, tariff)
