@@ -1,158 +1,227 @@
-// Compares the server's replies with a plain model of SPEC.md, in small made-up worlds. The model
-// calls none of the program's rules. It judges a short code by trying every way to complete it.
-import json
+// Compares the server's whole replies with a plain model of SPEC.md and NOTES.md. The model calls
+// none of the program's rules. It judges a short code by trying every way to complete it.
+import json { quote }
 import ./protocol
 import ./tariff
+import ./worlds { Cash, Item, Levy, Listed, Relief, Rule, World, array, decimal, object }
 
-type Day = Int where 1 <= it <= 3
-type Small = Int where 1 <= it <= 5000
+// A problem as the reply should have it.
+data Complaint { line: Int?, json: Text }
+data Refusal { complaints: List<Complaint> }
 
-table Listed       | digits: Str {
-  chapter          | "01"
-  heading          | "0101"
-  other_heading    | "0102"
-  subheading       | "010101"
-  other_subheading | "010102"
+fn complaint(problem: Str, line: Int?, details: [(Str, Text?)] = []) -> Complaint {
+  var members: List<(Str, Text?)> = [
+    ("problem", quote(problem)),
+    ("line", line.map(number => "{number}")),
+  ]
+  members.extend(details)
+  Complaint { line, json: object(members) }
 }
 
-table Terms    | percent: Int | least_per_kg: Int {
-  low          | 5            | 0
-  high         | 50           | 0
-  with_minimum | 5            | 1
+fn World.fils(self, cash: Cash) -> Int? {
+  rate = try cash.coin.rates.get(@day - 1)
+  divisor = 10.pow(cash.coin.places + 1)
+  (cash.units * rate + divisor / 2) / divisor
 }
 
-data Rule { code: Listed, day: Day, terms: Terms }
-data Relief { code: Listed, last_day: Day, is_gulf_only: Bool, ceiling: Small? }
-data Item { code: Listed, dirhams: Small, kg: Small, is_from_gulf: Bool, permit_ends: Day }
-
-// The chapter's rate, if it has one, holds on every day, and each rule holds for one day.
-data World {
-  chapter: Terms?,
-  rules: List<Rule>,
-  reliefs: List<Relief>,
-  day: Day,
-  freight: Small,
-  first: Item,
-  second: Item?,
+fn World.converted(self, cash: Cash, line: Int?) -> Int {
+  fils =
+    @fils(cash) else fail complaint("no_exchange_rate", line, [("currency", quote(cash.coin.code))])
+  if fils == 0 and line is not none { fail complaint("no_value", line) }
+  fils
 }
 
-fn World.items(self) -> List<Item> {
-  if @second is some(item) { [@first, item] } else { [@first] }
+// A line gets a spare fils unless all of them go to lines that have a better right to one.
+fn share(cost: Int, parts: [Int], at: Int) -> Int {
+  whole = parts.sum()
+  spare = cost - parts.sum(part => cost * part / whole)
+  lost = parts.map(part => cost * part % whole)
+  ahead = lost.count(other => other > lost[at]) + lost[..at].count(other => other == lost[at])
+  cost * parts[at] / whole + Int(ahead < spare)
 }
 
-// A tariff gives a code just one entry on a day.
-fn World.listed_rules(self) -> List<Rule> {
-  var rules = List<Rule>()
-  for rule in @rules {
-    is_taken = rules.any(kept => kept.code == rule.code and kept.day == rule.day)
-    if rule.code != :chapter and not is_taken { rules.push(rule) }
-  }
+data Figures { goods: Int, freight: Int, insurance: Int }
 
-  rules
+fn Figures.total(self) -> Int { @goods + @freight + @insurance }
+
+fn Figures.json(self) -> Text {
+  object([
+    ("goods", decimal(@goods, 2)),
+    ("freight", decimal(@freight, 2)),
+    ("insurance", decimal(@insurance, 2)),
+    ("total", decimal(@total(), 2)),
+  ])
 }
 
-fn entry_json(code: Listed, first: Day, last: Day, terms: Terms) -> Text {
-  minimum = if terms.least_per_kg > 0 { `,"minimum":{"per_kg":1}` } else { "" }
-  """
-    \{"code":"{code.digits}","from":"2027-01-0{first}","through":"2027-01-0{last}",
-     "rate":\{"percent":{terms.percent}}{minimum}}
-    """
+data Values { whole: Figures, lines: List<Figures> }
+
+fn World.values(self) -> Values {
+  var goods = List<Int>()
+  for i, item in @items { goods.push(@converted(item.value, i + 1)) }
+  freight = @converted(@freight, none)
+  insurance = if @insurance is some(bill) { @converted(bill, none) } else { 0 }
+  parts = if @is_freight_by_value { copy goods } else { @items.map(item => Int(item.grams)) }
+  lines = List.filled_by(goods.size, i => Figures {
+    goods: goods[i],
+    freight: share(freight, parts, i),
+    insurance: share(insurance, goods, i),
+  })
+
+  Values { whole: Figures { goods: goods.sum(), freight, insurance }, lines }
 }
 
-fn relief_json(relief: Relief) -> Text {
-  origins = if relief.is_gulf_only { `,"origins":["SA"]` } else { "" }
-  ceiling = relief.ceiling.map(most => ",\"max_consignment_value\":{most}") else ""
-  """
-    \{"name":"relief","from":"2027-01-01","through":"2027-01-0{relief.last_day}",
-     "codes":["{relief.code.digits}"],"documents":["permit"]{origins}{ceiling}}
-    """
-}
-
-fn World.tariff_json(self) -> Text {
-  var entries = @listed_rules().map(rule => entry_json(rule.code, rule.day, rule.day, rule.terms))
-  if @chapter is some(terms) { entries.push(entry_json(:chapter, 1, 3, terms)) }
-  "\{\"entries\":[{entries.join(",")}],\"exemptions\":[{@reliefs.map(relief_json).join(",")}]}"
-}
-
-fn item_json(item: Item) -> Text {
-  """
-    \{"code":"{item.code.digits}","value":\{"amount":{item.dirhams},"currency":"AED"},
-     "kg":{item.kg},"origin":"{if item.is_from_gulf { "SA" } else { "CN" }}",
-     "documents":[\{"kind":"permit","through":"2027-01-0{item.permit_ends}"}]}
-    """
-}
-
-fn World.request_json(self) -> Text {
-  """
-    \{"date":"2027-01-0{@day}","freight":\{"amount":{@freight},"currency":"AED"},
-     "lines":[{@items().map(item_json).join(",")}]}
-    """
-}
-
-data Treatment { terms: Terms?, is_exempt: Bool }
-
-fn World.treatment(self, item: Item, full_code: Str) -> Treatment {
-  var terms = @chapter
-  for size in [4, 6] {
-    for rule in @listed_rules() {
-      if rule.day == @day and rule.code.digits == full_code[..size] { terms = rule.terms }
+fn World.rule_for(self, digits: Str) -> Rule? {
+  today = @listed_rules().filter(rule => rule.span.has(@day))
+  for size in [6, 4, 2] {
+    if today.first_where(rule => rule.code.digits == digits.first_bytes(size)) is some(found) {
+      return found
     }
   }
 
-  worth = @items().sum(line => line.dirhams) + @freight
-  is_exempt = @reliefs.any(relief => {
-    full_code.starts_with(relief.code.digits)
-      and @day <= relief.last_day
-      and @day <= item.permit_ends
-      and (item.is_from_gulf or not relief.is_gulf_only)
-      and worth <= (relief.ceiling else worth)
+  none
+}
+
+fn World.grants(self, relief: Relief, item: Item, digits: Str) -> Bool {
+  held = item.papers.filter(paper => paper.span.has(@day)).map(paper => paper.kind)
+  relief.span.has(@day)
+    and (relief.codes.is_empty() or relief.codes.any(code => digits.starts_with(code.digits)))
+    and not (relief.is_gulf_only and item.origin == :china)
+    and relief.kinds.all(kind => held.has(kind))
+    and relief.ceiling != :passed
+}
+
+// The pair 99 stands for unlisted goods.
+const full_codes: List<Text> = ["010101", "010102", "010199", "010299", "019999"]
+
+// Asks about those of the longer codes that are to blame.
+fn too_short(item: Item, line: Int, is_to_blame: fn(Listed) -> Bool) -> Complaint {
+  blamed = Listed.all.filter(code => {
+    code != item.code and code.digits.starts_with(item.code.digits) and is_to_blame(code)
   })
 
-  Treatment { terms, is_exempt }
+  longer_codes = array(blamed.map(code => quote(code.digits)).sorted())
+  complaint("code_too_short", line, [("longer_codes", longer_codes), ("more", "0")])
 }
 
-// Returns the duty in fils, or none if it isn't certain. The pair 99 stands for unlisted goods.
-fn World.duty(self, item: Item, freight_fils: Int) -> Int? {
-  full_codes: List<Str> = ["010101", "010102", "010199", "010299", "019999"]
-  treatments = full_codes
-    .filter(full => full.starts_with(item.code.digits))
-    .map(full => @treatment(item, full))
-  if treatments.any(other => other != treatments[0]) { return none }
-  terms = try treatments[0].terms
-  if treatments[0].is_exempt { return 0 }
-  by_value = ((item.dirhams * 100 + freight_fils) * terms.percent + 50) / 100
-  max(by_value, item.kg * terms.least_per_kg * 100)
+fn World.certain_rule(self, item: Item, line: Int) -> Rule {
+  own = @rule_for(item.code.digits)
+  for full in full_codes {
+    if full.starts_with(item.code.digits) and @rule_for(full)?.terms != own?.terms {
+      fail too_short(item, line, code => {
+        @rule_for(code.digits) is some(rule) and rule.code == code and rule.terms != own?.terms
+      })
+    }
+  }
+
+  own else fail complaint("no_entry", line)
 }
 
-// With two lines, the first has its share to the nearest fils, and the second has the rest.
-fn World.freight_shares(self) -> List<Int> {
-  weight = @items().sum(item => item.kg)
-  first = (@freight * 200 * @first.kg + weight) / (2 * weight)
-  [first, @freight * 100 - first]
+// Returns the place of the first relief that covers all of the goods.
+fn World.certain_relief(self, item: Item, line: Int) -> Int? {
+  reliefs = @listed_reliefs()
+  goods = full_codes.filter(full => full.starts_with(item.code.digits))
+  for place, relief in reliefs {
+    if goods.all(full => @grants(relief, item, full)) { return place }
+  }
+
+  partial = reliefs.filter(relief => goods.any(full => @grants(relief, item, full)))
+  if partial.is_empty() { return none }
+  fail too_short(item, line, code => partial.any(relief => relief.codes.has(code)))
 }
 
-fn fils(figure: json.Node) -> Int {
-  figure.json().replace(".", "").to_int() else panic("no amount")
+fn owed(levy: Levy, item: Item, line: Int, customs_fils: Int) -> Int {
+  match levy {
+    :low => (customs_fils + 10) / 20
+    :high => (customs_fils + 1) / 2
+    :by_weight => (item.grams + 5) / 10
+    :by_stick => if item.pack is some(pack) and pack.unit == :stick {
+      (pack.count * 25 + 1) / 2
+    } else {
+      fail complaint("needs_quantity", line, [("unit", quote("stick"))])
+    }
+    :flat => 2500
+    :ruinous => if item.grams <= 1_000_000 {
+      item.grams * 10_000_000
+    } else {
+      fail complaint("too_large", line)
+    }
+  }
 }
 
-test "the server agrees with a plain model" (world: World) {
-  desk = tariff.parse(world.tariff_json())
-  sent = protocol.reply_to(desk, world.request_json().pad_end(1200)) else panic("no reply")
-  reply = json.parse(sent)
-  shares = world.freight_shares()
-  duties = List.filled_by(world.items().size, i => world.duty(world.items()[i], shares[i]))
-  if duties.has(none) {
-    uncertain = List.filled_by(duties.size, i => i + 1).filter(line => duties[line - 1] is none)
-    var named = List<Int>()
-    for problem in reply.at("problems").items() { named.push(problem.at("line").int()) }
-    expect named == uncertain
+data Charged { duty: Int, json: Text }
+
+fn World.charged(self, item: Item, line: Int, figures: Figures) -> Charged {
+  rule = @certain_rule(item, line)
+  relief = @certain_relief(item, line)
+  var duty = 0, basis = "exemption"
+  if relief is none {
+    by_rate = owed(rule.terms.rate, item, line, figures.total())
+    duty = max(by_rate, owed(rule.terms.minimum else rule.terms.rate, item, line, figures.total()))
+    basis = if duty == by_rate { "rate" } else { "minimum" }
+  }
+
+  written = object([
+    ("code", quote(item.code.digits)),
+    ("duty", decimal(duty, 2)),
+    ("basis", quote(basis)),
+    ("exemption", relief.map(place => quote("relief-{place}"))),
+    ("customs_value", figures.json()),
+    ("entry", rule.json()),
+  ])
+  Charged { duty, json: written }
+}
+
+fn World.quote_json(self) -> Text {
+  values = @values() catch only { fail Refusal { complaints: [only] } }
+  var lines = List<Charged>(), complaints = List<Complaint>()
+  for i, item in @items {
+    lines.push(@charged(item, i + 1, values.lines[i])) catch problem { complaints.push(problem) }
+  }
+
+  if not complaints.is_empty() { fail Refusal { complaints } }
+  object([
+    ("status", quote("quoted")),
+    ("duty", decimal(lines.sum(line => line.duty), 2)),
+    ("customs_value", values.whole.json()),
+    ("lines", array(lines.map(line => line.json))),
+  ])
+}
+
+fn Refusal.json(self) -> Text {
+  object([
+    ("status", quote("not_quoted")),
+    ("problems", array(@complaints.map(problem => problem.json))),
+  ])
+}
+
+fn World.servers_reply(self) -> Text {
+  consignment_fils = @values().whole.total() catch _ { 0 }  // Then no ceiling is looked at.
+  desk = tariff.parse(@tariff_json(consignment_fils))
+  protocol.reply_to(desk, @request_json() + " ".repeat(200 * @items.size)) else panic("no reply")
+}
+
+// After a refusal, it takes out the lines that were named and asks again, so most worlds are
+// quoted.
+fn expect_agreement(world: World) {
+  reply = world.servers_reply()
+  quoted = world.quote_json() catch refusal {
+    expect reply == refusal.json() + "\n"
+    var items = List<Item>()
+    for i, item in world.items {
+      if refusal.complaints.all(problem => problem.line != i + 1) { items.push(item) }
+    }
+
+    if 0 < items.size < world.items.size { expect_agreement(World { ..world, items }) }
     return
   }
 
-  expect fils(reply.at("duty")) == duties.filter_map(duty => duty).sum()
-  for i, duty in duties {
-    line = reply.at("lines").item(i)
-    expect fils(line.at("duty")) == duty
-    expect fils(line.at("customs_value").at("freight")) == shares[i]
-  }
+  expect reply == quoted + "\n"
+}
+
+test "the server agrees with a plain model" (world: World) { expect_agreement(world) }
+
+// Generated lists are short, so this repeats their items. That also makes ties for the spare fils.
+test "the server agrees with the model on a hundred lines" (world: World) {
+  items = List.filled_by(100, i => world.items[i % world.items.size])
+  expect_agreement(World { ..world, items })
 }

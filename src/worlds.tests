@@ -1,0 +1,235 @@
+// Small made-up tariffs and requests for model.tests, and their JSON. Each thing has few values, so
+// that generated ones often meet.
+import json { quote }
+
+pub type Day = Int where 1 <= it <= 3
+pub type Small = Int where 1 <= it <= 5_000_000
+
+// The days on which something holds. Those that are none are left out of its JSON.
+pub table Span | first: Day? | last: Day? {
+  always       | none        | none
+  all_three    | 1           | 3
+  from_second  | 2           | none
+  until_second | none        | 2
+  only_first   | 1           | 1
+  only_second  | 2           | 2
+  only_third   | 3           | 3
+}
+
+pub fn Span.has(self, day: Day) -> Bool { (@first else 1) <= day <= (@last else 3) }
+
+pub table Listed   | digits: Str {
+  chapter          | "01"
+  heading          | "0101"
+  other_heading    | "0102"
+  subheading       | "010101"
+  other_subheading | "010102"
+}
+
+pub table Levy | json: Str {
+  low          | `{"percent":5.0000}`
+  high         | `{"percent":50.0000}`
+  by_weight    | `{"per_kg":1.0000}`
+  by_stick     | `{"per_unit":{"unit":"stick","dirhams":0.1250}}`
+  flat         | `{"per_line":25.00}`
+  ruinous      | `{"per_kg":100000000.0000}`
+}
+
+pub table Terms  | rate: Levy | minimum: Levy? {
+  low            | :low       | none
+  high           | :high      | none
+  low_or_weight  | :low       | :by_weight
+  high_or_sticks | :high      | :by_stick
+  weight_or_flat | :by_weight | :flat
+  sticks_or_low  | :by_stick  | :low
+  tied           | :flat      | :flat
+  ruinous        | :ruinous   | none
+}
+
+// What one unit buys on each day, in thousandths of a dirham. The dinar has no rate on the last.
+pub table Coin | code: Str | places: Int | rates: [Int] {
+  dirham       | "AED"     | 2           | [1000, 1000, 1000]
+  yen          | "JPY"     | 0           | [25, 24, 4]
+  euro         | "EUR"     | 2           | [4100, 3995, 4250]
+  dinar        | "KWD"     | 3           | [11_950, 12_005]
+}
+
+pub type Units = Int where 0 <= it <= 500_000  // of a currency's smallest coin
+pub data Cash { units: Units, coin: Coin }
+
+pub table Origin | code: Str {
+  oman           | "OM"
+  bahrain        | "BH"
+  china          | "CN"
+}
+
+pub type Kind = permit | certificate
+pub data Paper { kind: Kind, span: Span }
+pub type Unit = stick | carton
+pub data Pack { count: Small, unit: Unit }
+
+pub data Item {
+  code: Listed,
+  value: Cash,
+  grams: Small,
+  origin: Origin,
+  pack: Pack?,
+  papers: List<Paper>,
+}
+
+pub data Rule { code: Listed, span: Span, terms: Terms }
+
+// A ceiling is set near the consignment's value, since that's where a slip would show.
+pub table Ceiling | fils_to_spare: Int {
+  reached         | 0
+  passed          | -1
+  ample           | 100_000
+}
+
+// An empty list is a condition that's left out.
+pub data Relief {
+  span: Span,
+  codes: List<Listed>,
+  is_gulf_only: Bool,
+  kinds: List<Kind>,
+  ceiling: Ceiling?,
+}
+
+fn Relief.has_conditions(self) -> Bool {
+  @codes.size > 0 or @is_gulf_only or @kinds.size > 0 or @ceiling is not none
+}
+
+pub type Items = List<Item> where 1 <= it.size <= 100
+
+// The chapter's terms, if it has any, hold on every day.
+pub data World {
+  chapter: Terms?,
+  rules: List<Rule>,
+  reliefs: List<Relief>,
+  day: Day,
+  freight: Cash,
+  is_freight_by_value: Bool,
+  insurance: Cash?,
+  items: Items,
+}
+
+// A tariff gives a code just one entry on a day.
+pub fn World.listed_rules(self) -> List<Rule> {
+  var rules = List<Rule>()
+  if @chapter is some(terms) { rules.push(Rule { code: :chapter, span: :always, terms }) }
+  days: List<Day> = [1, 2, 3]
+  for rule in @rules {
+    is_taken = rules.any(kept => {
+      kept.code == rule.code and days.any(day => kept.span.has(day) and rule.span.has(day))
+    })
+
+    if not is_taken { rules.push(rule) }
+  }
+
+  rules
+}
+
+// Each is named by its place in this list.
+pub fn World.listed_reliefs(self) -> List<Relief> {
+  @reliefs.filter(relief => relief.has_conditions())
+}
+
+// Writes 1234 with two places as 12.34.
+pub fn decimal(units: Int, places: Int) -> Text {
+  if places == 0 { return "{units}" }
+  one = 10.pow(places)
+  "{units / one}.{(units % one).zero_pad(places)}"
+}
+
+// The members' values are JSON already. One that's none is left out.
+pub fn object(members: [(Str, Text?)]) -> Text {
+  written = members.filter_map(((name, value)) => value.map(text => "{quote(name)}:{text}"))
+  "\{{written.join(",")}}"
+}
+
+pub fn array(items: [Text]) -> Text { "[{items.join(",")}]" }
+
+fn names_if_any(names: [Str]) -> Text? {
+  if names.is_empty() { none } else { array(names.map(name => quote(name))) }
+}
+
+fn date(day: Day) -> Text { quote("2027-01-0{day}") }
+
+pub fn Rule.json(self) -> Text {
+  object([
+    ("code", quote(@code.digits)),
+    ("from", date(@span.first else 1)),
+    ("through", @span.last.map(date)),
+    ("rate", @terms.rate.json),
+    ("minimum", @terms.minimum?.json),
+  ])
+}
+
+fn Relief.json(self, place: Int, consignment_fils: Int) -> Text {
+  object([
+    ("name", quote("relief-{place}")),
+    ("from", date(@span.first else 1)),
+    ("through", @span.last.map(date)),
+    ("codes", names_if_any(@codes.map(code => code.digits))),
+    ("origins", if @is_gulf_only { `["BH","OM"]` } else { none }),
+    ("documents", names_if_any(@kinds.map(kind => kind.name))),
+    (
+      "max_consignment_value",
+      @ceiling.map(ceiling => decimal(max(consignment_fils + ceiling.fils_to_spare, 0), 2)),
+    ),
+  ])
+}
+
+fn Coin.rates_json(self) -> List<Text> {
+  List.filled_by(@rates.size, i => object([
+    ("currency", quote(@code)),
+    ("dirhams", decimal(@rates[i], 3)),
+    ("from", date(i + 1)),
+    ("through", date(i + 1)),
+  ]))
+}
+
+pub fn World.tariff_json(self, consignment_fils: Int) -> Text {
+  foreign = Coin.all.filter(coin => coin != :dirham)
+  reliefs = @listed_reliefs()
+  object([
+    ("entries", array(@listed_rules().map(rule => rule.json()))),
+    ("exchange_rates", array(foreign.flat_map(coin => coin.rates_json()))),
+    ("exemptions", array(List.filled_by(reliefs.size, i => reliefs[i].json(i, consignment_fils)))),
+  ])
+}
+
+fn Cash.json(self) -> Text {
+  object([("amount", decimal(@units, @coin.places)), ("currency", quote(@coin.code))])
+}
+
+fn Paper.json(self) -> Text {
+  object([
+    ("kind", quote(@kind.name)),
+    ("from", @span.first.map(date)),
+    ("through", @span.last.map(date)),
+  ])
+}
+
+fn Pack.json(self) -> Text { object([("count", "{@count}"), ("unit", quote(@unit.name))]) }
+
+fn Item.json(self) -> Text {
+  object([
+    ("code", quote(@code.digits)),
+    ("value", @value.json()),
+    ("kg", decimal(@grams, 3)),
+    ("origin", quote(@origin.code)),
+    ("quantity", @pack?.json()),
+    ("documents", array(@papers.map(paper => paper.json()))),
+  ])
+}
+
+pub fn World.request_json(self) -> Text {
+  object([
+    ("date", date(@day)),
+    ("freight", @freight.json()),
+    ("freight_by", if @is_freight_by_value { quote("value") } else { none }),
+    ("insurance", @insurance?.json()),
+    ("lines", array(@items.map(item => item.json()))),
+  ])
+}
