@@ -40,6 +40,8 @@ pub fn find_overlap(terms: [Term]) -> Term? {
   claim (result is none) == are_apart(terms)
 
   sorted = terms.sorted_by(term => (term.name[..], term.from))
+
+  // Sorting neither makes nor hides an overlap, and after it only neighbors have to be compared.
   prove are_apart(sorted) == are_apart(terms)
   for at in 1..sorted.size {
     invariant are_apart(sorted[..min(at, sorted.size)])

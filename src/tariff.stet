@@ -55,6 +55,12 @@ fn accept(take draft: Draft) -> Tariff fails Ambiguity {
       and exchange.has_one_a_day(draft.exchange_rates)
       and draft.exemptions.all(exemption => exemption.has_conditions()))
 
+  claim if succeeds {
+    result.entries == draft.entries
+      and result.exchange_rates == draft.exchange_rates
+      and result.exemptions == draft.exemptions
+  }
+
   if draft.ambiguity() is some(ambiguity) { fail ambiguity }
   Tariff {
     entries: draft.entries,
