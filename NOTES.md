@@ -8,6 +8,7 @@ SPEC.md is a brief, so these were decided without the desk. Each is worth confir
 - **Is freight shared by weight or by value?** By weight, unless the request asks for value. Insurance is always shared by value.
 - **Does an exemption waive the minimum charge too?** It does.
 - **Is an exemption's value ceiling for a line or for the consignment?** For the consignment, with freight and insurance, so that splitting goods over more lines gains nothing.
+- **Does a null in an exemption mean "no such condition"?** It's refused, even for `through`, since a cell that was left blank by mistake would exempt too much. On an entry, a rate or a document, a null `through` means no end.
 - **How is duty rounded?** On each line, to the nearest fils, with a half going up. The total is the sum of the lines.
 
 ## Rules that must always hold
@@ -25,7 +26,7 @@ SPEC.md is a brief, so these were decided without the desk. Each is worth confir
 - An amount can't have more decimal places than its currency, or more than three. A weight or a count may have three, a percentage or a price per kg or unit four, and an exchange rate nine.
 - A weight and a count are more than zero, and a line weighs at most a billion kg. The same weight is used for freight and for duty.
 - Units aren't converted, so a count of cartons doesn't serve for a rate per stick.
-- A problem with an amount or a currency is reported alone, before any code is looked up. After that, every line with a problem is reported.
+- A problem with an amount or a currency is reported alone, before any code is looked up. After that, every line with a problem is reported, with one problem each: first one with its entry, then with an exemption, then with a charge.
 - An exempt line still needs an entry and a code that settles it, but no quantity. If several exemptions apply, the first in the tariff is named.
 - More digits are asked for when only some of a code's goods would be exempt, even if their rate is zero.
 - The clerk's word is taken for origins and documents. A document with no dates is valid on any day.

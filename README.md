@@ -70,14 +70,33 @@ It's a JSON file with three lists, as in examples/tariff.json. Every item is in 
 Units, kinds of document and exemptions are named by up to 32 small letters, digits, hyphens and underscores.
 
 ## What's proved and what's tested
-These are proved of every quote that's given, as it stands before it's written as JSON:
+The proofs about quotes and refusals begin with a request and a tariff that have been read from JSON, and end before the answer is written as JSON.
+
+**Proved of every tariff in use:** no code has two entries on a day, and no currency has two rates. So goods have just one most specific entry, and money has just one worth. Dates that don't overlap are never refused as overlapping.
+
+**Proved of every quote:**
 - The lines' freight, insurance and duty add up exactly to their totals.
-- Values, freight and insurance are the request's own, converted to the nearest fils at a rate in force on its date.
+- Values, freight and insurance are the request's own, converted to the nearest fils at the rate for its date.
+- Freight is shared by the chosen basis, and insurance by value. Each share is less than a fils from its exact part, and the spare fils go to the lines that lost most by rounding down, or in a tie to the earlier.
 - Each line's entry is in force and covers its code, and no such entry has a longer code.
 - No longer code under a quoted one has an entry in force with a different rate or minimum.
-- An exempt line pays nothing, and meets every condition of its exemption on the date.
-- Any other line meets no exemption, and wouldn't with more digits. It pays the greater of its entry's rate and minimum, to the nearest fils.
+- An exempt line pays nothing, has the basis `exemption`, and names the first exemption whose conditions are all met on the date.
+- Any other line meets no exemption, and wouldn't with more digits. It pays the greater of its entry's rate and minimum, to the nearest fils. Its basis is `minimum` if that's more than the rate, and otherwise `rate`.
 
-It's also proved that no request makes the program's own arithmetic overflow. The limit on a reply's size is checked on every call.
+**Proved of every `not_quoted`:**
+- It has at least one problem, and each is true of the request or of the line that it names. That includes its `currency` or `unit`.
+- Unless an amount or a currency is at fault, it names just the lines for which no quote would keep the rules above.
+- A `code_too_short` lists at least one longer code. Each has an entry in force that charges differently from the line's own, if it has one, or would make the line exempt.
 
-These are only tested: that a request is refused only when it has to be, and for the right reason; that freight is shared by the chosen basis and insurance by value; each line's `basis`; refusing a tariff with overlapping dates; reading and writing JSON; that a reply fits in a datagram; and the server itself. The tests compare replies with a plain model, and run the built server with 60,000 entries and the largest requests.
+**Proved of the server:**
+- It sends nothing but answers. A datagram gets at most one, which goes to its sender.
+- No request makes the program's own arithmetic overflow.
+
+**Checked on every call:** that a reply is at most three times the size of its request, and fits in a datagram. It's proved that nothing is sent without passing those checks. That no reply ever fails the second, and so goes unsent, is only tested, on the longest replies and on generated ones.
+
+**Only tested:**
+- Reading and writing JSON, including `bad_request` and refusing an exemption with no condition, a null or an empty list.
+- Which problem is given when several are true, and that `longer_codes` and `more` leave no code out.
+- That the server does answer a request, asks for the right padding, and ignores its own replies.
+
+The tests compare whole replies with a plain model, on generated tariffs and requests of up to 100 lines, and run the built server with 60,000 entries and the largest requests.
