@@ -85,11 +85,11 @@ The proofs about quotes and refusals begin with a request and a tariff that have
 
 **Proved of every `not_quoted`:**
 - It has at least one problem, and each is true of the request or of the line that it names. That includes its `currency` or `unit`.
-- Unless an amount or a currency is at fault, it names just the lines for which no quote would keep the rules above.
+- Unless an amount or a currency is at fault, it names just the lines for which no duty of up to 100 billion dirhams would keep the rules above.
 - A `code_too_short` lists at least one longer code. Each has an entry in force that charges differently from the line's own, if it has one, or would make the line exempt.
 
 **Proved of the server:**
-- It sends nothing but answers. A datagram gets at most one, which goes to its sender.
+- It sends nothing but answers. A datagram's task sends at most one, which goes to its sender. That each datagram reaches just one task, as it arrived, is only tested.
 - No request makes the program's own arithmetic overflow.
 
 **Checked on every call:** that a reply is at most three times the size of its request, and fits in a datagram. It's proved that nothing is sent without passing those checks. That no reply ever fails the second, and so goes unsent, is only tested, on the longest replies and on generated ones.

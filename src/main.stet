@@ -15,6 +15,7 @@ import ./tariff { Tariff }
 // Nobody can use the server to flood someone else: all that it sends is an answer to a datagram.
 claim never uses network except [net.listen_udp, Udp.receive, Udp.reply]
 claim never uses Udp.reply except [answer]
+claim never uses answer except [serve]
 
 data Options is cli.Cli {
   listen: net.Address,  // where clerks send their requests
