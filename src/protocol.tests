@@ -57,6 +57,12 @@ test "a bad request's refusal has its id, and says where the mistake is" {
   expect reply.starts_with(`{"status":"bad_request","id":"q1",`) and reply.contains(place)
 }
 
+test "bananas aren't quoted as tin when a spreadsheet has turned 0803.90 into 803.9" {
+  tin = tariff.parse(`{"entries":[{"code":"80","from":"2020-01-01","rate":{"percent":5}}]}`)
+  reply = answer(tin, request_with([washer.replace("8450", "803.9")]))
+  expect reply.starts_with(`{"status":"bad_request"`) and reply.contains("lines[0].code")
+}
+
 test "a request has from one to a hundred lines" {
   (count, status) = each((0, "bad_request"), (100, "quoted"), (101, "bad_request"))
   sent = request_with(List.filled(count, washer)).pad_end(max_datagram_size)
