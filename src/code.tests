@@ -11,3 +11,35 @@ test "a code covers itself and the longer codes that begin with it" {
   expect code("8471").covers(code(each("8471", "847130")))
   expect not code("8471").covers(code(each("84", "8472", "018471")))
 }
+
+type Pair = Int where 0 <= it <= 99
+type Loss = nothing | first_digit | last_digit
+
+// The digits between two dots or spaces.
+data Group { pair: Pair, second_pair: Pair?, loss: Loss }
+
+fn Group.in_full(self) -> Text { @pair.zero_pad(2) + (@second_pair?.zero_pad(2) else "") }
+
+fn Group.as_it_arrives(self) -> Text {
+  digits = @in_full()
+  match @loss {
+    :nothing => digits
+    :first_digit => digits[1..]
+    :last_digit => digits[..digits.size - 1]
+  }
+}
+
+test "a code that has lost a digit from any of its groups is never taken for other goods" (
+  first: Group,
+  second: Group?,
+  third: Group?,
+) {
+  var groups: List<Group> = [first]
+  groups.extend([second, third].filter_map(group => group))
+  read = Code.read(groups.map(group => group.as_it_arrives()).join(each(".", " ", ". ")))
+  if groups.all(group => group.loss == :nothing) {
+    expect read?.digits == groups.map(group => group.in_full()).join("")
+  } else {
+    expect read is none
+  }
+}
