@@ -33,7 +33,7 @@ A request is one JSON object in one datagram, as in examples/request.json. If no
 | `freight`, `insurance`? | An `amount` and its `currency` |
 | `freight_by`? | `"weight"`, the default, or `"value"` |
 | `lines` | 1 to 100 lines, with the fields below |
-| `code` | An even number of digits, from 2 to 12. Dots and spaces are ignored |
+| `code` | An even number of digits, from 2 to 12. Dots and spaces may come between pairs of digits, as in `0803.90`, but not inside one, as in `803.9` |
 | `value`, `kg` | The whole line's value, as an `amount` and its `currency`, and its weight |
 | `origin` | A country's two capital letters |
 | `quantity`? | A `count` and its `unit` |

@@ -1,20 +1,23 @@
 // Commodity codes. Each pair of digits narrows down the goods that the digits before it name.
 
 const max_digits = 12
+const separators = ascii_set(". ")
 
 pub type Code { pub readonly digits: Text }
   claim 2 <= @digits.size <= 12 and every byte in @digits.bytes { byte.is_digit() }
 
 pub Code is Shown, FromText {
-  misfit = "must have 2, 4, 6, 8, 10 or 12 digits"
+  misfit = "must have 2, 4, 6, 8, 10 or 12 digits, with no dot or space inside a pair"
 
   fn text(self) -> Text { @digits }
 
-  // An odd number of digits usually means that a spreadsheet dropped a leading zero, which would
-  // turn bananas (0803) into tin (80).
+  // A group with an odd number of digits usually means that a spreadsheet dropped a zero, which
+  // would turn bananas (0803.90) into tin (803.9).
   fn read(text: Str) -> Code? {
-    digits = text.replace(".", "").replace(" ", "")
-    if not 2 <= digits.size <= max_digits or digits.size % 2 != 0 { return none }
+    groups = text.split_in(separators)
+    if groups.any(group => group.size % 2 != 0) { return none }
+    digits = groups.join("")
+    if not 2 <= digits.size <= max_digits { return none }
     if digits.bytes.all(byte => byte.is_digit()) { Code { digits } } else { none }
   }
 }

@@ -1,6 +1,6 @@
 import ./samples { code }
 
-test "dots and spaces in a code are ignored" { expect code("8471.30 00").digits == "84713000" }
+test "dots and spaces between pairs are ignored" { expect code("8471.30 00").digits == "84713000" }
 
 test "a code is one to six pairs of digits" {
   expect Code.read(each("08", "080390100000")) is not none
