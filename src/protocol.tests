@@ -86,6 +86,11 @@ test "what isn't a request gets no reply, and nor does one of the server's own r
   expect answer(desk(), sent) != ""
 }
 
+test "another server's error gets no reply, since it would send the same again" {
+  complaint = `{"jsonrpc":"2.0","error":{"code":-32600,"message":"Invalid Request"},"id":null}`
+  expect reply_to(desk(), complaint) is none
+}
+
 test "a damaged request gets no long reply, and can't set two servers answering each other" (
   at: u8,
   removed: u8,
