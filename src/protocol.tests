@@ -91,6 +91,43 @@ test "another server's error gets no reply, since it would send the same again" 
   expect reply_to(desk(), complaint) is none
 }
 
+// How a server for some other protocol might answer all that it's sent.
+type Stranger =
+  | fixed_error(Text)
+  | not_quite_json
+  | repeats_the_id
+  | quotes_it
+  | wraps_it
+  | adds_a_member
+  | indents_it
+
+fn Stranger.answer(self, received: Str) -> Text {
+  match self {
+    :fixed_error(message) => `{"error":` + json.quote(message) + "}"
+    :not_quite_json => "\{'error': 'unknown command', 'date': '2027-01-07'}"
+    :repeats_the_id => {
+      id = json.try_decode<Envelope>(received)?.id else ""
+      `{"id":` + json.quote(id) + `,"error":"unknown command"}`
+    }
+    :quotes_it => `{"error":"unknown command","got":` + json.quote(received) + "}"
+    :wraps_it => `{"error":"unknown command","got":` + received + "}"
+    :adds_a_member => `{"ok":false,` + received[1..]
+    :indents_it => "\{\n  " + received[1..]
+  }
+}
+
+// The forger chooses the id, and may make it look like a part of a request.
+test "a request that's forged in another server's name draws at most two replies" (
+  stranger: Stranger,
+) {
+  id = json.quote(each("q1", "lines", `"lines":`, `"freight":`))
+  code = each("8450", "0803", "not a code")
+  forged = request_with([washer.replace("8450", code)]).replace(`"q1"`, id)
+  first = reply_to(desk(), forged) else panic("a request is answered")
+  second = reply_to(desk(), stranger.answer(first)) else return
+  expect reply_to(desk(), stranger.answer(second)) is none
+}
+
 test "a damaged request gets no long reply, and can't set two servers answering each other" (
   at: u8,
   removed: u8,
