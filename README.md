@@ -49,7 +49,7 @@ Amounts are in dirhams. The `status` is one of these:
 | `bad_request` | A `message` that says what's wrong and where |
 | `needs_padding` | `pad_to`. Add spaces to the end of the request until it has that many bytes, and send it again |
 
-A sender's address can be forged, so a reply is never more than three times the size of its request. That's the reason for padding. A datagram gets no reply if it doesn't begin with `{`, looks like a reply, or is too small even for `needs_padding`.
+A sender's address can be forged, so a reply is never more than three times the size of its request. That's the reason for padding. A datagram gets no reply if it doesn't begin with `{`, looks like a reply, or is too small even for `needs_padding`. Nor does one that has neither a `"lines":` nor a `"freight":`, since it may be another server's error, and the two would answer each other forever.
 
 | Problem | Means |
 |-|-|
@@ -97,6 +97,6 @@ The proofs about quotes and refusals begin with a request and a tariff that have
 **Only tested:**
 - Reading and writing JSON, including `bad_request` and refusing an exemption with no condition, a null or an empty list.
 - Which problem is given when several are true, and that `longer_codes` and `more` leave no code out.
-- That the server does answer a request, asks for the right padding, and ignores its own replies.
+- That the server does answer a request, asks for the right padding, and ignores its own replies and other servers' errors. It would keep answering a server that put `"lines":` or `"freight":` in all of its own.
 
 The tests compare whole replies with a plain model, on generated tariffs and requests of up to 100 lines, and run the built server with 60,000 entries and the largest requests.

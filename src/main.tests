@@ -66,7 +66,7 @@ test "a stray datagram gets no reply" {
 
 test "a small datagram gets a small reply, even after a large one from the same sender" {
   with_server(() => {
-    small = `{"date":"x"}    `
+    small = `{"lines":"x"}   `
     expect send("victim", small.pad_end(5000)).size > 3 * small.size
     notice = send("victim", small)
     expect notice.starts_with(`{"status":"needs_padding"`) and notice.size <= 3 * small.size

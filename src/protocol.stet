@@ -36,8 +36,16 @@ fn is_request(datagram: [u8]) -> Bool {
   datagram.trim_start().starts_with("\{") and not datagram.starts_with(`{"status":`)
 }
 
-fn outcome_of(tariff: Tariff, datagram: [u8]) -> Outcome {
+// Whether the name comes in quotes before a colon, even if the text isn't quite JSON.
+fn has_field(text: Str, name: Str) -> Bool {
+  text.split_text(json.quote(name))[1..].any(after => after.trim_start().starts_with(":"))
+}
+
+// Returns none for what may be another server's error, since refusing it would draw one more.
+fn outcome_of(tariff: Tariff, datagram: [u8]) -> Outcome? {
   request = json.decode_strict<Request>(datagram) catch e {
+    text = datagram.utf8_lossy()
+    if not has_field(text, "lines") and not has_field(text, "freight") { return none }
     return :bad_request(BadRequest { message: e.public_message().first_bytes(max_message_size) })
   }
 
@@ -68,7 +76,7 @@ pub fn reply_to(tariff: Tariff, datagram: [u8]) -> Text? {
 
   if not is_request(datagram) { return none }
   id = json.try_decode<Envelope>(datagram.utf8_lossy())?.id
-  reply = encode_to_fit(id, outcome_of(tariff, datagram))
+  reply = encode_to_fit(id, try outcome_of(tariff, datagram))
   allowance = max_growth * datagram.size
   if reply.size <= allowance { return reply }
   notice = encode(id, :needs_padding(Padding { pad_to: reply.size.ceil_div(max_growth) }))

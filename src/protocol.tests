@@ -81,9 +81,16 @@ test "a long reply is sent only to a request that's padded to a third of its siz
 
 test "what isn't a request gets no reply, and nor does one of the server's own replies" {
   expect reply_to(desk(), each("", "\{}", "GET / HTTP/1.1".pad_end(500))) is none
-  sent = each(request_with([washer]), request_with([]), "\{".pad_end(20), "\{".pad_end(500))
+  cut_off = `{"lines":`
+  sent = each(request_with([washer]), request_with([]), cut_off.pad_end(20), cut_off.pad_end(500))
   expect reply_to(desk(), answer(desk(), sent).pad_end(500)) is none
   expect answer(desk(), sent) != ""
+}
+
+test "a bad request is refused as long as it has its lines or its freight" {
+  misspelled = each(`"lines"`, `"freight"`)
+  sent = request_with([washer]).replace(misspelled, `"oops"`).replace(":", each(":", " :\n"))
+  expect answer(desk(), sent).starts_with(`{"status":"bad_request","id":"q1",`)
 }
 
 test "another server's error gets no reply, since it would send the same again" {
