@@ -89,7 +89,8 @@ The proofs about quotes and refusals begin with a request and a tariff that have
 - A `code_too_short` lists at least one longer code. Each has an entry in force that charges differently from the line's own, if it has one, or would make the line exempt.
 
 **Proved of the server:**
-- It sends nothing but answers. A datagram's task sends at most one, which goes to its sender. That each datagram reaches just one task, as it arrived, is only tested.
+- It sends nothing but answers. A datagram's task sends at most one, which goes to its sender.
+- A datagram is handed on just as it arrived, and the reply that's worked out for it is sent unchanged. The library's pool carries it from the one step to the other, and that part is only tested.
 - No request makes the program's own arithmetic overflow.
 
 **Checked on every call:** that a reply is at most three times the size of its request, and fits in a datagram. It's proved that nothing is sent without passing those checks. That no reply ever fails the second, and so goes unsent, is only tested, on the longest replies and on generated ones.
@@ -97,6 +98,6 @@ The proofs about quotes and refusals begin with a request and a tariff that have
 **Only tested:**
 - Reading and writing JSON, including `bad_request` and refusing an exemption with no condition, a null or an empty list.
 - Which problem is given when several are true, and that `longer_codes` and `more` leave no code out.
-- That the server does answer a request, asks for the right padding, and ignores its own replies and other servers' errors. It would keep answering a server that put `"lines":` or `"freight":` in all of its own.
+- That every request has a reply worked out for it, that the server asks for the right padding, and that it ignores its own replies and other servers' errors. It would keep answering a server that put `"lines":` or `"freight":` in all of its own.
 
 The tests compare whole replies with a plain model, on generated tariffs and requests of up to 100 lines, and run the built server with 60,000 entries and the largest requests.

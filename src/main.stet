@@ -25,8 +25,12 @@ data Options is cli.Cli {
 data Datagram { sender: net.Peer, bytes: List<u8> }
 
 fn next_datagram(socket: net.Socket) -> tasks.Next<Datagram> {
-  claim if result is :ok(datagram) {
-    last Udp.receive returned :ok(_, sender) and sender == datagram.sender
+  claim before Udp.receive(_, into, _) { into.is_empty() }
+  claim if result is :ok(_) { Udp.receive returned :ok(_, _) }
+  claim every Udp.receive(_, received, _) returned outcome {
+    if outcome is :ok(_, from) {
+      result is :ok(datagram) and datagram.sender == from and datagram.bytes == received
+    }
   }
 
   var bytes = List<u8>()
@@ -43,6 +47,10 @@ fn answer(socket: net.Socket, tariff: Tariff, datagram: Datagram) {
     to == datagram.sender and sent.size <= min(3 * datagram.bytes.size, 65_507)
   }
 
+  claim if protocol.reply_to(tariff, datagram.bytes) is some(due) {
+    Udp.reply(socket, datagram.sender, due.bytes) called
+  }
+
   reply = protocol.reply_to(tariff, datagram.bytes) else return
   _ = Udp.reply(socket, datagram.sender, reply)  // If it's lost, the client asks again.
 }
@@ -52,7 +60,11 @@ fn answer(socket: net.Socket, tariff: Tariff, datagram: Datagram) {
 fn serve(socket: net.Socket, tariff: Tariff) -> Bool {
   tasks.workers<Datagram>(
     limits: tasks.request_limits,
-    () => next_datagram(socket),
+    () => {
+      claim answer never called
+
+      next_datagram(socket)
+    },
     datagram => {
       claim answer.calls.size == 1
       claim before answer(_, _, answered) { identical(answered, datagram) }

@@ -73,6 +73,15 @@ test "a small datagram gets a small reply, even after a large one from the same 
   })
 }
 
+test "the limit on a reply goes by the bytes that were sent, and not one more or fewer" {
+  with_server(() => {
+    small = `{"lines":"x"}`
+    size = send("clerk", small.pad_end(5000)).size.ceil_div(3)
+    expect send("clerk", small.pad_end(size)).starts_with(`{"status":"bad_request"`)
+    expect send("clerk", small.pad_end(size - 1)).starts_with(`{"status":"needs_padding"`)
+  })
+}
+
 test "clerks who ask at the same time each get their own quote, and the same one again" {
   with_server(() => {
     replies = simulate(only: [], () => {
