@@ -51,6 +51,18 @@ test "an exemption needs a condition, and one that's empty or misspelled is refu
   expect with_exemption(`,"origins":["SA"],` + mistake).contains("exemptions[0]")
 }
 
+test "any one condition is enough for an exemption, but an end date isn't a condition" {
+  end = each("", `,"through":"2027-12-31"`)
+  expect with_exemption(end).contains("has no conditions")
+  condition = each(
+    `"codes":["84"]`,
+    `"origins":["SA"]`,
+    `"documents":["permit"]`,
+    `"max_consignment_value":1000`,
+  )
+  expect with_exemption("{end},{condition}") == "ok"
+}
+
 test "a null in an exemption is refused, since dropping that condition would exempt more goods" {
   field = each("codes", "origins", "documents", "max_consignment_value", "through")
   other = if field == "codes" { `"origins":["SA"]` } else { `"codes":["84"]` }
