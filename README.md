@@ -53,7 +53,7 @@ A sender's address can be forged, so a reply is never more than three times the 
 
 | Problem | Means |
 |-|-|
-| `code_too_short` | More digits could change the duty. `longer_codes` has up to 20 codes that make it uncertain, and `more` counts the rest. Send the goods' own full code, whether or not it's one of those |
+| `code_too_short` | More digits could change the duty. `longer_codes` has up to 20 codes that make it uncertain, and `more` counts the rest. They're the entries' codes, or the exemptions' if the entries agree. Send the goods' own full code, whether or not it's one of those |
 | `no_entry` | The tariff has nothing for this code on this date |
 | `needs_quantity` | The entry needs a quantity in this `unit` |
 | `no_exchange_rate` | The tariff has no rate for this `currency` on this date |
@@ -96,8 +96,8 @@ The proofs about quotes and refusals begin with a request and a tariff that have
 **Checked on every call:** that a reply is at most three times the size of its request, and fits in a datagram. It's proved that nothing is sent without passing those checks. That no reply ever fails the second, and so goes unsent, is only tested, on the longest replies and on generated ones.
 
 **Only tested:**
-- Reading and writing JSON, including `bad_request` and refusing an exemption with no condition, a null or an empty list.
-- Which problem is given when several are true, and that `longer_codes` and `more` leave no code out.
+- Reading and writing JSON, including `bad_request`, reading a code's digits, and refusing an exemption with no condition, a null or an empty list.
+- Which problem is given when several are true, and that `longer_codes` and `more` leave out none of the entries' codes, or else of the exemptions'.
 - That every request has a reply worked out for it, that the server asks for the right padding, and that it ignores its own replies and other servers' errors. It would keep answering a server that put `"lines":` or `"freight":` in all of its own.
 
 The tests compare whole replies with a plain model, on generated tariffs and requests of up to 100 lines, and run the built server with 60,000 entries and the largest requests.

@@ -42,6 +42,7 @@ test "money can't be negative, or finer than its currency's smallest unit" {
     ("1.255", "KWD", true),
     ("1.25", "AED", true),
     ("1.255", "AED", false),
+    ("1.500", "AED", true),
     ("1.5", "JPY", false),
     ("-1", "AED", false),
     ("1", "usd", false),
