@@ -1,18 +1,7 @@
 # Notes
 
 ## Open questions
-SPEC.md is a brief, so these were decided without the desk. Each is worth confirming.
-
-- **Should a short code be quoted when only longer codes are listed, all at one rate?** It isn't. The tariff may list just some of those goods, so the clerk is asked for more digits. A desk that wants such a code quoted can give it an entry.
-- **When a detailed entry has lapsed, should a broader one take over?** It does, so that a temporary rate can end by itself.
-- **Is freight shared by weight or by value?** By weight, unless the request asks for value. Insurance is always shared by value.
-- **Does an exemption waive the minimum charge too?** It does.
-- **Is an exemption's value ceiling for a line or for the consignment?** For the consignment, with freight and insurance, so that splitting goods over more lines gains nothing.
-- **Does a null in an exemption mean "no such condition"?** It's refused, even for `through`, since a cell that was left blank by mistake would exempt too much. On an entry, a rate or a document, a null `through` means no end, and an entry's null `minimum` means that it has none. Those could be refused too, if the desk's files may have cells that were left blank by mistake.
-- **How is duty rounded?** On each line, to the nearest fils, with a half going up. The total is the sum of the lines.
 - **Should a code that the tariff doesn't list be quoted under a broader entry?** It is, since the server has no list of the codes that exist. So a clerk who pads `22` to `2200.00` gets the chapter's rate, where `22` would be asked about. The alternative is to treat `00` pairs at the end as missing digits, which would also ask about real codes such as `2203.00`.
-- **Is `1.500` euros one and a half?** It is, as in any JSON, though the invoice may have meant fifteen hundred. The alternative is to count the zeros as decimal places and refuse it, along with amounts from systems that always write three.
-- **Will the port be open to anyone but the desk's clerks?** It's assumed not, so no sender is limited. Each line searches the whole tariff, and with 60,000 entries one sender of a hundred 100-line requests a second shuts the others out. An open port would need a firewall's rate limit, or an index of the tariff and a limit for each sender.
 
 ## Rules that must always hold
 1. The lines' shares of freight and of insurance add up to what I was billed, to the fils.
@@ -24,9 +13,15 @@ SPEC.md is a brief, so these were decided without the desk. Each is worth confir
 7. Nobody can use the server to flood someone else.
 
 ## Other rules
+- A short code with no entry of its own isn't quoted, even if the longer codes under it all have one rate, since the tariff may list just some of those goods. The clerk is asked for more digits.
+- When a detailed entry has lapsed, a broader one takes over, so a temporary rate can end by itself.
+- Duty is rounded on each line, to the nearest fils, with a half going up.
+- An exemption waives the minimum charge too. Its value ceiling is for the consignment, with freight and insurance, so that splitting goods over more lines gains nothing.
+- Freight is shared by weight, unless the request asks for value. Insurance is always shared by value.
 - Each share is rounded down, and the spare fils go to the lines that lost the most by that. In a tie, the earlier line gets one.
 - A conversion is rounded to the nearest fils, with a half going up. Freight and insurance are converted once, before they're shared.
-- An amount can't have more decimal places than its currency, or more than three, not counting zeros at the end. A weight or a count may have three, a percentage or a price per kg or unit four, and an exchange rate nine.
+- An amount can't have more decimal places than its currency, or more than three, not counting zeros at the end. So `1.500` euros is one and a half. A weight or a count may have three, a percentage or a price per kg or unit four, and an exchange rate nine.
+- An entry's null `minimum` means that it has none. On an entry, an exchange rate or a document, a null `through` means no end. Any null in an exemption is refused, even for `through`, since a cell that was left blank by mistake would exempt too much.
 - A weight and a count are more than zero, and a line weighs at most a billion kg. The same weight is used for freight and for duty.
 - Units aren't converted, so a count of cartons doesn't serve for a rate per stick.
 - A problem with an amount or a currency is reported alone, before any code is looked up. After that, every line with a problem is reported, with one problem each: first one with its entry, then with an exemption, then with a charge.

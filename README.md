@@ -21,7 +21,9 @@ The reply is one line, shown here with just the first of its three items:
        "entry":{"code":"84","description":"Machinery","from":"2020-01-01","rate":{"percent":5.0000}}},
       …]}
 
-The tariff is read at the start, so restart the server after changing it. Anyone who can reach the port may ask, and nothing is encrypted or saved. The exit code is 2 for a bad option or tariff, and 1 if the socket fails.
+The tariff is read at the start, so restart the server after changing it. The exit code is 2 for a bad option or tariff, and 1 if the socket fails.
+
+**Open the port only to the desk's clerks, and no more widely.** Anyone who can reach it may ask, and no sender is limited, so one busy sender can shut the others out. Nothing is encrypted or saved.
 
 ## Requests
 A request is one JSON object in one datagram, as in examples/request.json. If no reply comes, send it again. A field with `?` may be left out, and an unknown one is refused.

@@ -36,6 +36,10 @@ test "an amount is refused if it's worth more than a hundred billion dirhams" {
   expect convert(cash(9_000_000_000_000_000, each("USD", "KWD"))) fails :too_large
 }
 
+test "1.500 euros is one and a half" {
+  expect convert(json.decode_strict<Money>(`{"amount":1.500,"currency":"EUR"}`)) == 6.15
+}
+
 test "money can't be negative, or finer than its currency's smallest unit" {
   (amount, currency, is_valid) = each(
     ("1.250", "KWD", true),

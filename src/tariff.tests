@@ -27,6 +27,13 @@ test "a mistake in an entry is refused, and its place is named" {
   expect with_entries([until_june.replace(right, wrong)]).contains("entries[0]")
 }
 
+test "a null in an entry means no minimum, or no end" {
+  entry = parse(
+    `{"entries":[{"code":"24","from":"2026-01-01","through":null,"rate":{"percent":5},"minimum":null}]}`
+  ).entries[0]
+  expect entry.minimum is none and entry.through is none
+}
+
 fn with_rates(rates: [Str]) -> Text {
   verdict(`{"entries":[],"exchange_rates":[` + rates.join(",") + "]}")
 }
