@@ -91,7 +91,24 @@ fn World.grants(self, relief: Relief, item: Item, digits: Str) -> Bool {
 }
 
 // The pair 99 stands for unlisted goods.
-const full_codes: List<Text> = ["010101", "010102", "010199", "010299", "019999"]
+const full_codes: List<Text> = [
+  "010000", "010099", "010100", "010101", "010102", "010199", "010299", "019999",
+]
+
+fn World.lists(self, digits: Str) -> Bool {
+  @listed_rules().any(rule => rule.span.has(@day) and rule.code.digits == digits)
+    or @listed_reliefs()
+      .any(relief => relief.span.has(@day) and relief.codes.any(code => code.digits == digits))
+}
+
+// What's left of a code when its padding has been taken off.
+fn World.meant_by(self, digits: Str) -> Listed {
+  if digits.size > 2 and digits.ends_with("00") and not @lists(digits) {
+    return @meant_by(digits[..digits.size - 2])
+  }
+
+  Listed.all.first_where(code => code.digits == digits) else panic("that's not one of the codes")
+}
 
 // Asks about those of the longer codes that are to blame.
 fn too_short(item: Item, line: Int, is_to_blame: fn(Listed) -> Bool) -> Complaint {
@@ -150,7 +167,8 @@ fn owed(levy: Levy, item: Item, line: Int, customs_fils: Int) -> Int {
 
 data Charged { duty: Int, json: Text }
 
-fn World.charged(self, item: Item, line: Int, figures: Figures) -> Charged {
+fn World.charged(self, sent: Item, line: Int, figures: Figures) -> Charged {
+  item = Item { ..sent, code: @meant_by(sent.digits()), added_zeros: 0 }
   rule = @certain_rule(item, line)
   relief = @certain_relief(item, line)
   var duty = 0, basis = "exemption"
@@ -161,7 +179,7 @@ fn World.charged(self, item: Item, line: Int, figures: Figures) -> Charged {
   }
 
   written = object([
-    ("code", quote(item.code.digits)),
+    ("code", quote(sent.digits())),
     ("duty", decimal(duty, 2)),
     ("basis", quote(basis)),
     ("exemption", relief.map(place => quote("relief-{place}"))),

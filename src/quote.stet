@@ -10,6 +10,7 @@ import ./problem { NotQuoted, Problem, Reason }
 import ./request { Label, Line, Request }
 import ./tariff { Tariff }
 import ./valuation { Valuation, Valuations }
+import ./zeros
 
 pub data QuotedLine is Json {
   code: Code,
@@ -106,6 +107,20 @@ fn quote_line(
     exemption,
     customs_value,
     entry,
+  }
+}
+
+// The harm of padding: a line that would be refused gets a quote, just by having zeros added.
+pub proof fn zeros_gain_no_quote(
+  tariff: Tariff,
+  consignment: Consignment,
+  line: Line,
+  customs_value: Valuation,
+  padded: Code,
+) {
+  require zeros.is_only_padding(padded, line.code, tariff, consignment.date)
+  claim if quote_line(tariff, consignment, Line { ..line, code: padded }, customs_value) returns _ {
+    quote_line(tariff, consignment, line, customs_value) returns _
   }
 }
 

@@ -24,6 +24,9 @@ pub table Listed   | digits: Str {
   other_heading    | "0102"
   subheading       | "010101"
   other_subheading | "010102"
+  zero_heading     | "0100"
+  zero_subheading  | "010100"
+  all_zeros        | "010000"
 }
 
 pub table Levy | json: Str {
@@ -68,14 +71,19 @@ pub data Paper { kind: Kind, span: Span }
 pub type Unit = stick | carton
 pub data Pack { count: Small, unit: Unit }
 
+pub type Pairs = Int where 0 <= it <= 3
+
 pub data Item {
   code: Listed,
+  added_zeros: Pairs,
   value: Cash,
   grams: Small,
   origin: Origin,
   pack: Pack?,
   papers: List<Paper>,
 }
+
+pub fn Item.digits(self) -> Text { @code.digits + "00".repeat(@added_zeros) }
 
 pub data Rule { code: Listed, span: Span, terms: Terms }
 
@@ -215,7 +223,7 @@ fn Pack.json(self) -> Text { object([("count", "{@count}"), ("unit", quote(@unit
 
 fn Item.json(self) -> Text {
   object([
-    ("code", quote(@code.digits)),
+    ("code", quote(@digits())),
     ("value", @value.json()),
     ("kg", decimal(@grams, 3)),
     ("origin", quote(@origin.code)),
