@@ -1,7 +1,7 @@
 # Notes
 
 ## Open questions
-- **Should a code that the tariff doesn't list be quoted under a broader entry?** It is, since the server has no list of the codes that exist. So a clerk who pads `22` to `2200.00` gets the chapter's rate, where `22` would be asked about. The alternative is to treat `00` pairs at the end as missing digits, which would also ask about real codes such as `2203.00`.
+None.
 
 ## Rules that must always hold
 1. The lines' shares of freight and of insurance add up to what I was billed, to the fils.
@@ -11,8 +11,11 @@
 5. I get an exemption only if all of its conditions are met on my date, and then I do get it.
 6. My money is converted at the rate for my date. If there's no such rate, I get no quote.
 7. Nobody can use the server to flood someone else.
+8. Adding zeros to a short code never gets me a quote that I'd otherwise be refused, unless the tariff lists the code with those zeros.
+9. If I'm quoted, taking the zeros off my code hasn't changed my duty or my entry.
 
 ## Other rules
+- A code that the tariff doesn't list is quoted under a broader entry, since the server has no list of the codes that exist. Zeros at its end are taken off first, as README.md says.
 - A short code with no entry of its own isn't quoted, even if the longer codes under it all have one rate, since the tariff may list just some of those goods. The clerk is asked for more digits.
 - When a detailed entry has lapsed, a broader one takes over, so a temporary rate can end by itself.
 - Duty is rounded on each line, to the nearest fils, with a half going up.

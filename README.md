@@ -41,6 +41,11 @@ A request is one JSON object in one datagram, as in examples/request.json. If no
 | `quantity`? | A `count` and its `unit` |
 | `documents`? | Each has a `kind`, and is valid `from`? one day `through`? another |
 
+### Zeros at the end of a code
+Invoice systems fill a short code out with zeros, so the server takes `00` pairs off the end of a line's code, one at a time. It stops as soon as what's left has only two digits, doesn't end in `00`, or is exactly a code that's listed by an entry or an exemption in force on the request's date. An exemption's other conditions don't matter for this. The line is then answered as if it had been sent with what's left, except that a quoted line's `code` has all the digits that were sent. So with the sample tariff, `2200.00` is asked about, just as `22` is.
+
+Digits alone can't tell padding from a real code such as `2203.00`. **If a real code ends in `00` and the tariff charges differently for its neighbours, it needs an entry of its own to be quoted.** Codes in the tariff are taken as written.
+
 ## Replies
 Amounts are in dirhams. The `status` is one of these:
 
@@ -55,7 +60,7 @@ A sender's address can be forged, so a reply is never more than three times the 
 
 | Problem | Means |
 |-|-|
-| `code_too_short` | More digits could change the duty. `longer_codes` has up to 20 codes that make it uncertain, and `more` counts the rest. They're the entries' codes, or the exemptions' if the entries agree. Send the goods' own full code, whether or not it's one of those |
+| `code_too_short` | More digits could change the duty. `longer_codes` has up to 20 codes that make it uncertain, and `more` counts the rest. They're the entries' codes, or the exemptions' if the entries agree. Send the goods' own full code, whether or not it's one of those. Adding zeros helps only if the tariff lists the code with them |
 | `no_entry` | The tariff has nothing for this code on this date |
 | `needs_quantity` | The entry needs a quantity in this `unit` |
 | `no_exchange_rate` | The tariff has no rate for this `currency` on this date |
@@ -75,6 +80,11 @@ Units, kinds of document and exemptions are named by up to 32 small letters, dig
 The proofs about quotes and refusals begin with a request and a tariff that have been read from JSON, and end before the answer is written as JSON.
 
 **Proved of every tariff in use:** no code has two entries on a day, and no currency has two rates. So goods have just one most specific entry, and money has just one worth. Dates that don't overlap are never refused as overlapping.
+
+**Proved of zeros at the end of a code:**
+- Just those are taken off that the rule above says.
+- Adding them never gets a quote for a line that would be refused, unless the tariff lists the code with some or all of them.
+- What's proved of a quote, below, holds both for the code that was sent and for what's left. So taking them off never changes a duty or an entry. What's proved of a problem is about what's left.
 
 **Proved of every quote:**
 - The lines' freight, insurance and duty add up exactly to their totals.

@@ -5,6 +5,7 @@ const separators = ascii_set(". ")
 
 pub type Code { pub readonly digits: Text }
   claim 2 <= @digits.size <= 12 and every byte in @digits.bytes { byte.is_digit() }
+  claim @digits.size % 2 == 0
 
 pub Code is Shown, FromText {
   misfit = "must have 2, 4, 6, 8, 10 or 12 digits, with no dot or space inside a pair"
@@ -30,4 +31,10 @@ pub fn Code.is_broader_than(self, other: Code) -> Bool {
   claim result == (other.digits.starts_with(@digits) and other != self)
 
   @digits.size < other.digits.size and @covers(other)
+}
+
+// Returns none unless the code ends in 00 and has another pair before that.
+pub fn Code.without_last_zeros(self) -> Code? {
+  digits = try @digits.strip_suffix("00")
+  if digits.size >= 2 { Code { digits } } else { none }
 }

@@ -16,7 +16,7 @@ pub data Entry is Json {
   minimum: Charge?,
 } where period.is_in_order(@from, @through), "must not end before it begins"
 
-fn Entry.period(self) -> Period { Period { from: @from, through: @through } }
+pub fn Entry.period(self) -> Period { Period { from: @from, through: @through } }
 
 fn Entry.charges_like(self, other: Entry) -> Bool {
   @rate == other.rate and @minimum == other.minimum

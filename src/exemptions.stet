@@ -26,6 +26,8 @@ pub data Exemption {
 // A null is as unclear as an empty list, and may be a cell that the desk forgot to fill in.
 pub Exemption is Json { null_is_none = false }
 
+pub fn Exemption.period(self) -> Period { Period { from: @from, through: @through } }
+
 pub fn Exemption.has_conditions(self) -> Bool {
   @codes is not none
     or @origins is not none
@@ -84,7 +86,7 @@ fn has_valid_document(line: Line, kind: Str, date: Date) -> Bool {
 // Whether every condition but the one on codes is met.
 fn Exemption.is_open_to(self, line: Line, consignment: Consignment) -> Bool {
   date = consignment.date
-  if not Period { from: @from, through: @through }.has(date) { return false }
+  if not @period().has(date) { return false }
   if @origins is some(origins) and not origins.has(line.origin) { return false }
   if @max_consignment_value is some(most) and consignment.customs_value > most { return false }
   kinds = @documents else return true
@@ -149,6 +151,7 @@ pub fn find(exemptions: [Exemption], line: Line, consignment: Consignment) -> Ex
   }
 
   claim if fails reason { justifies(reason, exemptions, line, consignment) }
+  claim if fails { not is_dutiable(exemptions, line, consignment) }
 
   open = exemptions.filter(exemption => exemption.is_open_to(line, consignment))
   if open.first_where(exemption => exemption.covers(line.code)) is some(granted) { return granted }

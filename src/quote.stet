@@ -23,8 +23,13 @@ pub data QuotedLine is Json {
 
 pub data Quote is Json { duty: Aed, customs_value: Valuation, lines: List<QuotedLine> }
 
-// All that the tariff says about one line of a quote.
-spec fn is_by_tariff(
+// A line is answered as if it had been sent without the zeros that only pad its code.
+spec fn as_meant(line: Line, tariff: Tariff, date: Date) -> Line {
+  Line { ..line, code: zeros.trim(line.code, tariff, date) }
+}
+
+// All that the tariff says about one line of a quote, if its code is taken as written.
+spec fn keeps_the_rules(
   quoted: QuotedLine,
   line: Line,
   consignment: Consignment,
@@ -36,8 +41,7 @@ spec fn is_by_tariff(
     quantity: line.quantity,
   }
 
-  quoted.code == line.code
-    and entries.is_most_specific(quoted.entry, tariff.entries, line.code, consignment.date)
+  entries.is_most_specific(quoted.entry, tariff.entries, line.code, consignment.date)
     and not entries.hides_other_rates(quoted.entry, tariff.entries, line.code, consignment.date)
     and if quoted.exemption is some(name) {
       quoted.duty == 0
@@ -50,14 +54,27 @@ spec fn is_by_tariff(
     }
 }
 
+// A quote is right both for the code that was sent, and for what's left without its padding.
+spec fn is_by_tariff(
+  quoted: QuotedLine,
+  line: Line,
+  consignment: Consignment,
+  tariff: Tariff,
+) -> Bool {
+  quoted.code == line.code
+    and keeps_the_rules(quoted, line, consignment, tariff)
+    and keeps_the_rules(quoted, as_meant(line, tariff, consignment.date), consignment, tariff)
+}
+
 // Whether it's true that the line can't be quoted, for this reason.
 spec fn justifies(
   reason: Reason,
-  line: Line,
+  sent: Line,
   customs_value: Valuation,
   consignment: Consignment,
   tariff: Tariff,
 ) -> Bool {
+  line = as_meant(sent, tariff, consignment.date)
   measures = Measures { customs_value: customs_value.total, kg: line.kg, quantity: line.quantity }
   entries.justifies(reason, tariff.entries, line.code, consignment.date)
     or exemptions.justifies(reason, tariff.exemptions, line, consignment)
@@ -91,8 +108,9 @@ fn quote_line(
   claim if fails reason { justifies(reason, line, customs_value, consignment, tariff) }
   claim succeeds == can_be_quoted(line, customs_value, consignment, tariff)
 
-  entry = entries.find(tariff.entries, line.code, consignment.date)
-  exemption = exemptions.find(tariff.exemptions, line, consignment)?.name
+  meant = Line { ..line, code: zeros.trim(line.code, tariff, consignment.date) }
+  entry = entries.find(tariff.entries, meant.code, consignment.date)
+  exemption = exemptions.find(tariff.exemptions, meant, consignment)?.name
   measures = Measures { customs_value: customs_value.total, kg: line.kg, quantity: line.quantity }
   duty = if exemption is none {
     entry.duty_on(measures)
@@ -100,6 +118,7 @@ fn quote_line(
     Duty { amount: 0, basis: :exemption }
   }
 
+  proof zeros.padding_meets_no_listing(line.code, meant.code, tariff, consignment.date)
   QuotedLine {
     code: line.code,
     duty: duty.amount,
@@ -120,8 +139,10 @@ pub proof fn zeros_gain_no_quote(
 ) {
   require zeros.is_only_padding(padded, line.code, tariff, consignment.date)
   claim if quote_line(tariff, consignment, Line { ..line, code: padded }, customs_value) returns _ {
-    quote_line(tariff, consignment, line, customs_value) returns _
+    not (quote_line(tariff, consignment, line, customs_value) fails _)
   }
+
+  zeros.padding_is_all_trimmed(padded, line.code, tariff, consignment.date)
 }
 
 spec fn valuations_in(quoted: Quote) -> [Valuation] { quoted.lines.map(line => line.customs_value) }

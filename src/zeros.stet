@@ -7,7 +7,6 @@ import ./tariff { Tariff }
 // Whether `long` is `short` followed by any number of 00 pairs.
 spec fn is_filled_out(long: Code, short: Code) -> Bool {
   long.digits.starts_with(short.digits)
-    and (long.digits.size - short.digits.size) % 2 == 0
     and every at in short.digits.size..long.digits.size { long.digits[at] == '0' }
 }
 
@@ -28,4 +27,66 @@ pub spec fn is_only_padding(long: Code, short: Code, tariff: Tariff, date: Date)
   is_filled_out(long, short) and every code: Code {
     if short.is_broader_than(code) and code.covers(long) { not is_listed(code, tariff, date) }
   }
+}
+
+// Returns the codes that are in force and cover this one, whatever an exemption's other conditions.
+fn listed_codes_covering(code: Code, tariff: Tariff, date: Date) -> List<Code> {
+  claim every other: Code {
+    result.has(other) == (other.covers(code) and is_listed(other, tariff, date))
+  }
+
+  of_entries = tariff.entries
+    .filter(entry => entry.code.covers(code) and entry.period().has(date))
+    .map(entry => entry.code)
+  of_exemptions = tariff.exemptions.flat_map(exemption => {
+    if exemption.period().has(date) and exemption.codes is some(codes) {
+      codes.filter(listed => listed.covers(code))
+    } else {
+      []
+    }
+  })
+
+  of_entries + of_exemptions
+}
+
+// Takes 00 pairs off the end of a line's code, but stops at a code that the tariff lists.
+pub fn trim(sent: Code, tariff: Tariff, date: Date) -> Code {
+  claim is_only_padding(sent, result, tariff, date)
+  claim result.digits.size < 4
+    or not result.digits.ends_with("00")
+    or is_listed(result, tariff, date)
+
+  if sent.without_last_zeros() is none { return sent }  // This saves a search of the tariff.
+  listed = listed_codes_covering(sent, tariff, date)
+  var code = sent
+  while not listed.has(code) {
+    invariant is_only_padding(sent, code, tariff, date)
+
+    code = code.without_last_zeros() else break
+  }
+
+  code
+}
+
+// Padding brings goods under no entry or exemption that they weren't under already.
+pub proof fn padding_meets_no_listing(long: Code, short: Code, tariff: Tariff, date: Date) {
+  require is_only_padding(long, short, tariff, date)
+  claim every entry in tariff.entries {
+    if period.is_within(date, entry.from, entry.through) {
+      entry.code.covers(long) == entry.code.covers(short)
+    }
+  }
+
+  claim every exemption in tariff.exemptions {
+    if period.is_within(date, exemption.from, exemption.through)
+        and exemption.codes is some(codes) {
+      every code in codes { code.covers(long) == code.covers(short) }
+    }
+  }
+}
+
+// The same is left of a code, however much padding it came with.
+pub proof fn padding_is_all_trimmed(long: Code, short: Code, tariff: Tariff, date: Date) {
+  require is_only_padding(long, short, tariff, date)
+  claim trim(long, tariff, date) == trim(short, tariff, date)
 }

@@ -67,10 +67,12 @@ fn main() {
     })
   }
 
-  asked = json.parse(ask(port, largest_request("short", _ => "01")))
-  last = asked.at("problems").item(99)
-  if last.at("problem").text() != "code_too_short" or last.at("more").int() != 135 {
-    panic("a chapter wasn't asked about")
+  for chapter in ["01", "020000000000"] {
+    asked = json.parse(ask(port, largest_request("short", _ => chapter)))
+    last = asked.at("problems").item(99)
+    if last.at("problem").text() != "code_too_short" or last.at("more").int() != 135 {
+      panic("a chapter wasn't asked about")
+    }
   }
 
   // On Windows, :term is a kill.
