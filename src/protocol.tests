@@ -79,6 +79,14 @@ test "a long reply is sent only to a request that's padded to a third of its siz
   expect answer(wordy, sent.pad_end(size - 1)).starts_with(`{"status":"needs_padding"`)
 }
 
+test "a datagram that's cut off after a backslash is asked for padding just once" {
+  sent = `{"lines":[{"code":"84\`
+  notice = answer(desk(), sent)
+  expect notice == `{"status":"needs_padding","pad_to":23}` + "\n"
+  reply = answer(desk(), sent.pad_end(23))
+  expect reply.starts_with(`{"status":"bad_request"`) and reply.size <= 3 * 23
+}
+
 test "what isn't a request gets no reply, and nor does one of the server's own replies" {
   expect reply_to(desk(), each("", "\{}", "GET / HTTP/1.1".pad_end(500))) is none
   cut_off = `{"lines":`
