@@ -87,6 +87,20 @@ test "a datagram that's cut off after a backslash is asked for padding just once
   expect reply.starts_with(`{"status":"bad_request"`) and reply.size <= 3 * 23
 }
 
+// The datagram is a request up to some byte, followed by anything.
+test "wherever a datagram breaks off, padding it as asked gets its real reply" (ending: List<u8>) {
+  whole = `{"lines":[{"code":"8\u0034\ud83d\ude00é\"","kg":-1.5e+3,"origin":null}],"id":"q\n"}`
+  for size in 0..=whole.size {
+    sent = concat([whole.bytes[..size], ending])
+    first = reply_to(desk(), sent) else continue
+    real = reply_to(desk(), concat([sent, " ".repeat(1000)])) else panic("no reply")
+    expect not real.starts_with(`{"status":"needs_padding"`)
+    if first == real { continue }
+    pad_to = json.parse(first).at("pad_to").int()
+    expect reply_to(desk(), concat([sent, " ".repeat(pad_to - sent.size)])) == real
+  }
+}
+
 test "what isn't a request gets no reply, and nor does one of the server's own replies" {
   expect reply_to(desk(), each("", "\{}", "GET / HTTP/1.1".pad_end(500))) is none
   cut_off = `{"lines":`
