@@ -13,6 +13,7 @@ None.
 7. Nobody can use the server to flood someone else.
 8. Adding zeros to a short code never gets me a quote that I'd otherwise be refused, unless the tariff lists the code with those zeros.
 9. If I'm quoted, taking the zeros off my code hasn't changed my duty or my entry.
+10. If I pad a datagram as I'm asked to, I'm not asked again.
 
 ## Other rules
 - A code that the tariff doesn't list is quoted under a broader entry, since the server has no list of the codes that exist. Zeros at its end are taken off first, as README.md says.

@@ -54,7 +54,7 @@ Amounts are in dirhams. The `status` is one of these:
 | `quoted` | The totals, and each line's `duty`, `customs_value` and `entry`. Its `basis` is `rate`, `minimum` or `exemption`, and `exemption` names the one that applied |
 | `not_quoted` | `problems`, each with its `problem` and, unless it's about the whole request, its `line`, counted from 1 |
 | `bad_request` | A `message` that says what's wrong and where |
-| `needs_padding` | `pad_to`. Add spaces to the end of the request until it has that many bytes, and send it again |
+| `needs_padding` | `pad_to`. Add spaces to the end of the request until it has that many bytes, and send it again. That gets its real reply |
 
 A sender's address can be forged, so a reply is never more than three times the size of its request. That's the reason for padding. A datagram gets no reply if it doesn't begin with `{`, looks like a reply, or is too small even for `needs_padding`. Nor does one that has neither a `"lines":` nor a `"freight":`, since it may be another server's error, and the two would answer each other forever.
 
@@ -103,6 +103,7 @@ The proofs about quotes and refusals begin with a request and a tariff that have
 **Proved of the server:**
 - It sends nothing but answers. A datagram's task sends at most one, which goes to its sender.
 - A datagram is handed on just as it arrived, and the reply that's worked out for it is sent unchanged. The library's pool carries it from the one step to the other, and that part is only tested.
+- Spaces at the end of a datagram only make room for its reply. If it gets one with them that's small enough to send without them, it gets the same one without.
 - No request makes the program's own arithmetic overflow.
 
 **Checked on every call:** that a reply is at most three times the size of its request, and fits in a datagram. It's proved that nothing is sent without passing those checks. That no reply ever fails the second, and so goes unsent, is only tested, on the longest replies and on generated ones.
@@ -110,6 +111,6 @@ The proofs about quotes and refusals begin with a request and a tariff that have
 **Only tested:**
 - Reading and writing JSON, including `bad_request`, reading a code's digits, and refusing an exemption with no condition, a null or an empty list.
 - Which problem is given when several are true, and that `longer_codes` and `more` leave out none of the entries' codes, or else of the exemptions'.
-- That every request has a reply worked out for it, that the server asks for the right padding, and that it ignores its own replies and other servers' errors. It would keep answering a server that put `"lines":` or `"freight":` in all of its own.
+- That every request has a reply worked out for it, that the padding which the server asks for is just enough to get it, and that it ignores its own replies and other servers' errors. It would keep answering a server that put `"lines":` or `"freight":` in all of its own.
 
 The tests compare whole replies with a plain model, on generated tariffs and requests of up to 100 lines, and run the built server with 60,000 entries and the largest requests.

@@ -74,9 +74,11 @@ fn encode_to_fit(id: Id?, take outcome: Outcome) -> Text {
 pub fn reply_to(tariff: Tariff, datagram: [u8]) -> Text? {
   claim if result is some(sent) { sent.size <= min(3 * datagram.size, 65_507) }
 
-  if not is_request(datagram) { return none }
-  id = json.try_decode<Envelope>(datagram.utf8_lossy())?.id
-  reply = encode_to_fit(id, try outcome_of(tariff, datagram))
+  // If the padding were read, it could lengthen the message about JSON that breaks off.
+  unpadded = datagram.trim_end_chars(" ")
+  if not is_request(unpadded) { return none }
+  id = json.try_decode<Envelope>(unpadded.utf8_lossy())?.id
+  reply = encode_to_fit(id, try outcome_of(tariff, unpadded))
   allowance = max_growth * datagram.size
   if reply.size <= allowance { return reply }
   notice = encode(id, :needs_padding(Padding { pad_to: reply.size.ceil_div(max_growth) }))
@@ -90,4 +92,6 @@ pub proof fn padding_only_makes_room(tariff: Tariff, datagram: [u8], padded: [u8
   claim if reply_to(tariff, padded) returns some(reply) and reply.size <= 3 * datagram.size {
     if reply_to(tariff, datagram) returns unpadded_reply { unpadded_reply == reply }
   }
+
+  prove padded.trim_end_chars(" ") == datagram.trim_end_chars(" ")
 }
