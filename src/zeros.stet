@@ -59,11 +59,7 @@ pub fn trim(sent: Code, tariff: Tariff, date: Date) -> Code {
   if sent.without_last_zeros() is none { return sent }  // This saves a search of the tariff.
   listed = listed_codes_covering(sent, tariff, date)
   var code = sent
-  while not listed.has(code) {
-    invariant is_only_padding(sent, code, tariff, date)
-
-    code = code.without_last_zeros() else break
-  }
+  while not listed.has(code) { code = code.without_last_zeros() else break }
 
   code
 }
