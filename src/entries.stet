@@ -22,8 +22,8 @@ fn Entry.charges_like(self, other: Entry) -> Bool {
   @rate == other.rate and @minimum == other.minimum
 }
 
-// What settled a line's duty.
-pub type Basis = rate | minimum | exemption
+// What settled a line's duty, before any surcharge.
+pub type Basis = rate | minimum | exemption | preference
 pub Basis is Json
 
 pub data Duty { amount: Amount, basis: Basis }

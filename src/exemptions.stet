@@ -84,7 +84,7 @@ fn has_valid_document(line: Line, kind: Str, date: Date) -> Bool {
 }
 
 // Whether every condition but the one on codes is met.
-fn Exemption.is_open_to(self, line: Line, consignment: Consignment) -> Bool {
+pub fn Exemption.is_open_to(self, line: Line, consignment: Consignment) -> Bool {
   date = consignment.date
   if not @period().has(date) { return false }
   if @origins is some(origins) and not origins.has(line.origin) { return false }
@@ -93,7 +93,7 @@ fn Exemption.is_open_to(self, line: Line, consignment: Consignment) -> Bool {
   kinds.all(kind => has_valid_document(line, kind, date))
 }
 
-fn Exemption.covers(self, goods: Code) -> Bool {
+pub fn Exemption.covers(self, goods: Code) -> Bool {
   codes = @codes else return true
   codes.any(code => code.covers(goods))
 }

@@ -165,24 +165,51 @@ fn owed(levy: Levy, item: Item, line: Int, customs_fils: Int) -> Int {
   }
 }
 
+// One way to charge a line that isn't exempt.
+data Way { duty: Int, basis: Text, preference: Text? }
+
+// The ordinary way comes first, and then one for each preference that's met.
+fn World.ways(self, rule: Rule, item: Item, line: Int, customs_fils: Int) -> List<Way> {
+  by_rate = owed(rule.terms.rate, item, line, customs_fils)
+  least = if rule.terms.minimum is some(levy) { owed(levy, item, line, customs_fils) } else { 0 }
+  var ways: List<Way> = [
+    Way {
+      duty: max(by_rate, least),
+      basis: if least > by_rate { "minimum" } else { "rate" },
+      preference: none,
+    },
+  ]
+  for place, offer in @listed_offers() {
+    if not @grants(offer.conditions, item, item.code.digits) { continue }
+    offered = owed(offer.rate, item, line, customs_fils)
+    ways.push(Way {
+      duty: max(offered, least),
+      basis: if least > offered { "minimum" } else { "preference" },
+      preference: object([("name", quote("offer-{place}")), ("rate", offer.rate.json)]),
+    })
+  }
+
+  ways
+}
+
 data Charged { duty: Int, json: Text }
 
 fn World.charged(self, sent: Item, line: Int, figures: Figures) -> Charged {
   item = Item { ..sent, code: @meant_by(sent.digits()), added_zeros: 0 }
   rule = @certain_rule(item, line)
   relief = @certain_relief(item, line)
-  var duty = 0, basis = "exemption"
+  var way = Way { duty: 0, basis: "exemption", preference: none }
   if relief is none {
-    by_rate = owed(rule.terms.rate, item, line, figures.total())
-    duty = max(by_rate, owed(rule.terms.minimum else rule.terms.rate, item, line, figures.total()))
-    basis = if duty == by_rate { "rate" } else { "minimum" }
+    way = @ways(rule, item, line, figures.total()).sorted_by(one => one.duty)[0]
   }
 
+  duty = way.duty
   written = object([
     ("code", quote(sent.digits())),
     ("duty", decimal(duty, 2)),
-    ("basis", quote(basis)),
+    ("basis", quote(way.basis)),
     ("exemption", relief.map(place => quote("relief-{place}"))),
+    ("preference", way.preference),
     ("customs_value", figures.json()),
     ("entry", rule.json()),
   ])

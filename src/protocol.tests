@@ -204,6 +204,7 @@ test "the longest possible replies fit in a datagram" {
     duty: most,
     basis: :exemption,
     exemption: longest,
+    preference: none,
     customs_value,
     entry,
   }

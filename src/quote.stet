@@ -6,6 +6,7 @@ import ./code { Code }
 import ./entries { Basis, Duty, Entry }
 import ./exemptions { Consignment }
 import ./money { Aed, Amount }
+import ./preferences { BaseDuty, UsedPreference }
 import ./problem { NotQuoted, Problem, Reason }
 import ./request { Label, Line, Request }
 import ./tariff { Tariff }
@@ -17,6 +18,7 @@ pub data QuotedLine is Json {
   duty: Amount,
   basis: Basis,
   exemption: Label?,
+  preference: UsedPreference?,
   customs_value: Valuation,
   entry: Entry,
 }
@@ -112,18 +114,19 @@ fn quote_line(
   entry = entries.find(tariff.entries, meant.code, consignment.date)
   exemption = exemptions.find(tariff.exemptions, meant, consignment)?.name
   measures = Measures { customs_value: customs_value.total, kg: line.kg, quantity: line.quantity }
-  duty = if exemption is none {
-    entry.duty_on(measures)
+  base = if exemption is none {
+    preferences.lowest_duty(tariff.preferences, entry, meant, consignment, measures)
   } else {
-    Duty { amount: 0, basis: :exemption }
+    BaseDuty { duty: Duty { amount: 0, basis: :exemption }, preference: none }
   }
 
   proof zeros.padding_meets_no_listing(line.code, meant.code, tariff, consignment.date)
   QuotedLine {
     code: line.code,
-    duty: duty.amount,
-    basis: duty.basis,
+    duty: base.duty.amount,
+    basis: base.duty.basis,
     exemption,
+    preference: base.preference,
     customs_value,
     entry,
   }

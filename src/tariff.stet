@@ -4,25 +4,33 @@ import ./entries { Entry }
 import ./exchange { ExchangeRate }
 import ./exemptions { Exemption }
 import ./period { Term }
+import ./preferences { Preference }
 
 // A tariff as the desk wrote it, before it's checked.
 data Draft is Json {
   entries: List<Entry>,
   exchange_rates: List<ExchangeRate> = [],
   exemptions: List<Exemption> = [],
+  preferences: List<Preference> = [],
 }
 
 pub type Tariff {
   pub readonly entries: List<Entry>,
   pub readonly exchange_rates: List<ExchangeRate>,
   pub readonly exemptions: List<Exemption>,
+  pub readonly preferences: List<Preference>,
 }
   claim entries.has_one_a_day(@entries)
   claim exchange.has_one_a_day(@exchange_rates)
   claim every exemption in @exemptions { exemption.has_conditions() }
+  claim every preference in @preferences { preference.terms().has_conditions() }
 
 // Something in the tariff that could be read in two ways.
-pub type Ambiguity = two_entries(Term) | two_exchange_rates(Term) | no_conditions(Text)
+pub type Ambiguity =
+  | two_entries(Term)
+  | two_exchange_rates(Term)
+  | no_conditions(Text)
+  | unconditional_preference(Text)
 
 pub Ambiguity is Shown {
   fn text(self) -> LogLine {
@@ -30,6 +38,7 @@ pub Ambiguity is Shown {
       :two_entries(term) => "code {term.name} has two entries on {term.from}"
       :two_exchange_rates(term) => "{term.name} has two exchange rates on {term.from}"
       :no_conditions(name) => "the exemption {name} has no conditions, so nothing would pay duty"
+      :unconditional_preference(name) => "the preference {name} has no conditions"
     }
   }
 }
@@ -45,20 +54,26 @@ fn Draft.ambiguity(self) -> Ambiguity? {
   })
 
   if period.find_overlap(rate_terms) is some(term) { return :two_exchange_rates(term) }
-  unconditional = try @exemptions.first_where(exemption => not exemption.has_conditions())
-  :no_conditions(unconditional.name)
+  if @exemptions.first_where(exemption => not exemption.has_conditions()) is some(unconditional) {
+    return :no_conditions(unconditional.name)
+  }
+
+  unconditional = try @preferences.first_where(listed => not listed.terms().has_conditions())
+  :unconditional_preference(unconditional.terms().name)
 }
 
 fn accept(take draft: Draft) -> Tariff fails Ambiguity {
   claim succeeds
     == (entries.has_one_a_day(draft.entries)
       and exchange.has_one_a_day(draft.exchange_rates)
-      and draft.exemptions.all(exemption => exemption.has_conditions()))
+      and draft.exemptions.all(exemption => exemption.has_conditions())
+      and draft.preferences.all(preference => preference.terms().has_conditions()))
 
   claim if succeeds {
     result.entries == draft.entries
       and result.exchange_rates == draft.exchange_rates
       and result.exemptions == draft.exemptions
+      and result.preferences == draft.preferences
   }
 
   if draft.ambiguity() is some(ambiguity) { fail ambiguity }
@@ -66,6 +81,7 @@ fn accept(take draft: Draft) -> Tariff fails Ambiguity {
     entries: draft.entries,
     exchange_rates: draft.exchange_rates,
     exemptions: draft.exemptions,
+    preferences: draft.preferences,
   }
 }
 

@@ -76,3 +76,44 @@ test "a null in an exemption is refused, since dropping that condition would exe
   expect with_exemption(",{other}") == "ok"
   expect with_exemption(",{other},\"{field}\":null").contains("exemptions[0].{field}")
 }
+
+fn with_preference(fields: Str) -> Text {
+  verdict(`{"entries":[],"preferences":[{"name":"india","from":"2020-01-01"` + fields + "}]}")
+}
+
+test "a preference needs a rate in any form, and any one condition" {
+  rate = each(
+    `"rate":{"percent":2}`,
+    `"rate":{"per_kg":0.5}`,
+    `"rate":{"per_unit":{"unit":"m2","dirhams":1}}`,
+    `"rate":{"per_line":0}`,
+  )
+  condition = each(
+    `"codes":["84"]`,
+    `"origins":["IN"]`,
+    `"documents":["permit"]`,
+    `"max_consignment_value":1000`,
+  )
+  expect with_preference(",{rate},{condition}") == "ok"
+  expect with_preference(",{condition}").contains("preferences[0]")
+  expect with_preference(",{rate}" + each("", `,"through":"2027-12-31"`))
+    == "the preference india has no conditions"
+}
+
+test "a preference is refused for the same mistakes as an exemption" {
+  (mistake, told) = each(
+    (`"codes":[]`, "preferences[0].codes"),
+    (`"origins":[]`, "preferences[0].origins"),
+    (`"documents":[]`, "preferences[0].documents"),
+    (`"codes":null`, "preferences[0].codes"),
+    (`"origins":null`, "preferences[0].origins"),
+    (`"documents":null`, "preferences[0].documents"),
+    (`"max_consignment_value":null`, "preferences[0].max_consignment_value"),
+    (`"through":null`, "preferences[0].through"),
+    (`"through":"2019-12-31"`, "must not end before it begins"),
+    (`"origin":["IN"]`, "preferences[0]"),
+    (`"minimum":{"per_line":1}`, "preferences[0]"),
+  )
+  other = if mistake.contains("codes") { `"origins":["IN"]` } else { `"codes":["84"]` }
+  expect with_preference(`,"rate":{"percent":2},` + "{other},{mistake}").contains(told)
+}

@@ -107,6 +107,9 @@ fn Relief.has_conditions(self) -> Bool {
   @codes.size > 0 or @is_gulf_only or @kinds.size > 0 or @ceiling is not none
 }
 
+// A preference.
+pub data Offer { conditions: Relief, rate: Levy }
+
 pub type Items = List<Item> where 1 <= it.size <= 100
 
 // The chapter's terms, if it has any, hold on every day.
@@ -114,6 +117,7 @@ pub data World {
   chapter: Terms?,
   rules: List<Rule>,
   reliefs: List<Relief>,
+  offers: List<Offer>,
   day: Day,
   freight: Cash,
   is_freight_by_value: Bool,
@@ -140,6 +144,10 @@ pub fn World.listed_rules(self) -> List<Rule> {
 // Each is named by its place in this list.
 pub fn World.listed_reliefs(self) -> List<Relief> {
   @reliefs.filter(relief => relief.has_conditions())
+}
+
+pub fn World.listed_offers(self) -> List<Offer> {
+  @offers.filter(offer => offer.conditions.has_conditions())
 }
 
 // Writes 1234 with two places as 12.34.
@@ -173,9 +181,10 @@ pub fn Rule.json(self) -> Text {
   ])
 }
 
-fn Relief.json(self, place: Int, consignment_fils: Int) -> Text {
+fn Relief.json(self, name: Str, consignment_fils: Int, rate: Levy? = none) -> Text {
   object([
-    ("name", quote("relief-{place}")),
+    ("name", quote(name)),
+    ("rate", rate?.json),
     ("from", date(@span.first else 1)),
     ("through", @span.last.map(date)),
     ("codes", names_if_any(@codes.map(code => code.digits))),
@@ -199,11 +208,20 @@ fn Coin.rates_json(self) -> List<Text> {
 
 pub fn World.tariff_json(self, consignment_fils: Int) -> Text {
   foreign = Coin.all.filter(coin => coin != :dirham)
-  reliefs = @listed_reliefs()
+  var exemptions = List<Text>(), preferences = List<Text>()
+  for place, relief in @listed_reliefs() {
+    exemptions.push(relief.json("relief-{place}", consignment_fils))
+  }
+
+  for place, offer in @listed_offers() {
+    preferences.push(offer.conditions.json("offer-{place}", consignment_fils, offer.rate))
+  }
+
   object([
     ("entries", array(@listed_rules().map(rule => rule.json()))),
     ("exchange_rates", array(foreign.flat_map(coin => coin.rates_json()))),
-    ("exemptions", array(List.filled_by(reliefs.size, i => reliefs[i].json(i, consignment_fils)))),
+    ("exemptions", array(exemptions)),
+    ("preferences", array(preferences)),
   ])
 }
 
