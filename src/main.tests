@@ -102,6 +102,22 @@ test "the server doesn't start without a tariff that it can read" {
   })
 }
 
+test "the server doesn't start with a preference or a surcharge that's unclear" {
+  tiles = `{"name":"tiles","from":"2020-01-01","codes":["6907"],"origins":["CN","IN"],"rate":{"percent":23.5}}`
+  raised = tiles.replace("2020-01-01", "2027-01-07").replace("23.5", "30")
+  (list, items, told): (Str, Text, Str) = each(
+    ("surcharges", "{tiles},{raised}", "tiles"),
+    ("surcharges", tiles.replace(`"origins":["CN","IN"],`, ""), "origins"),
+    ("surcharges", tiles.replace(`"rate"`, `"documents":["permit"],"rate"`), "surcharges[0]"),
+    ("preferences", `{"name":"india","from":"2020-01-01","rate":{"percent":2}}`, "no conditions"),
+  )
+  unclear = "\{\"entries\":[],\"{list}\":[{items}]}"
+  scenarios.run(main, autostart: false, files: [("unclear.json", unclear)], () => {
+    ended = run_command("--listen 127.0.0.1:8090 --tariff unclear.json")
+    expect ended.exit_code == 2 and ended.stderr.contains(told)
+  })
+}
+
 test "the server stops when it's told to" {
   with_server(() => {
     since = checkpoint()

@@ -11,11 +11,20 @@ const india_steel = `
   {"name":"india-steel","from":"2020-01-01","codes":["7214"],"origins":["IN"],
    "documents":["origin-certificate"],"rate":{"per_kg":0.5}}
   `
+const tiles = `
+  {"name":"tiles","from":"2020-01-01","codes":["6907"],"origins":["CN","IN"],
+   "rate":{"percent":23.5}}
+  `
+const tiles_area = `
+  {"name":"tiles-area","from":"2027-01-01","codes":["6907.21"],"origins":["CN"],
+   "rate":{"per_unit":{"unit":"m2","dirhams":1.25}}}
+  `
 
 data Desk {
   steel_rate: Text = `{"percent":10}`,
   steel_minimum: Text = `{"per_line":300}`,
   preferences: List<Text> = [india, india_steel],
+  surcharges: List<Text> = [tiles, tiles_area],
 }
 
 fn Desk.json(self) -> Text {
@@ -24,7 +33,8 @@ fn Desk.json(self) -> Text {
       \{"code":"69","from":"2020-01-01","rate":\{"percent":5}},
       \{"code":"72","from":"2020-01-01","rate":{@steel_rate},"minimum":{@steel_minimum}}],
      "exemptions":[\{"name":"factory","from":"2020-01-01","documents":["factory-licence"]}],
-     "preferences":[{@preferences.join(",")}]}
+     "preferences":[{@preferences.join(",")}],
+     "surcharges":[{@surcharges.join(",")}]}
     """
 }
 
@@ -61,6 +71,13 @@ fn summary(line: json.Node) -> Text {
   var words = "{line.at("duty").json()} by {line.at("basis").text()}"
   if line.get("exemption") is some(name) { words += ", exempt as {name.text()}" }
   if line.get("preference") is some(used) { words += ", under {used.at("name").text()}" }
+  if line.get("surcharges") is some(paid) {
+    words += ", with"
+    for one in paid.items() {
+      words += " {one.at("name").text()} {one.at("amount").json()}"
+    }
+  }
+
   words
 }
 
@@ -143,4 +160,100 @@ test "the first charge that can't be worked out is the problem, though a prefere
   charges.preferences.remove(1)
   expect charges.ask(line) == needs("sheet")
   expect charges.ask(goods("7214.20", "IN")) == "1000.00 by rate"
+}
+
+test "a surcharge is added whatever exemption or preference the line has" {
+  (line, expected) = each(
+    (goods("6907.22", "CN"), "2850.00 by rate, with tiles 2350.00"),
+    (
+      goods("6907.22", "CN", [licence]),
+      "2350.00 by exemption, exempt as factory, with tiles 2350.00",
+    ),
+    (
+      goods("6907.22", "IN", [certificate]),
+      "2550.00 by preference, under india, with tiles 2350.00",
+    ),
+    (goods("6907.22", "ES"), "500.00 by rate"),
+  )
+  expect desk.ask(line) == expected
+}
+
+test "a line pays every surcharge that's in force, and gives each one's name, rate and amount" {
+  expect desk.reply([goods("6907.21", "CN", m2: 400)]).contains(
+    `"duty":3350.00,"basis":"rate","surcharges":[`
+      + `{"name":"tiles","rate":{"percent":23.5000},"amount":2350.00},`
+      + `{"name":"tiles-area","rate":{"per_unit":{"unit":"m2","dirhams":1.2500}},"amount":500.00}],`
+  )
+  expect desk.ask(goods("6907.21", "CN"), "2026-12-31") == "2850.00 by rate, with tiles 2350.00"
+}
+
+test "a surcharge by quantity needs one, even on an exempt line" {
+  expect desk.ask(each(goods("6907.21", "CN"), goods("6907.21", "CN", [licence]))) == needs("m2")
+}
+
+test "a percentage is of the customs value, and each surcharge is rounded by itself" {
+  lines = [goods("6907.22", "CN", [], 1000, 100), goods("6907.22", "IN", [certificate], 1000, 200)]
+  reply = json.parse(desk.reply(lines, freight: 100))
+  first = reply.at("lines").item(0)
+  second = reply.at("lines").item(1)
+  expect first.at("customs_value").at("total").json() == "1033.33"
+  expect second.at("customs_value").at("total").json() == "1066.67"
+  expect summary(first) == "294.50 by rate, with tiles 242.83"
+  expect summary(second) == "272.00 by preference, under india, with tiles 250.67"
+  expect reply.at("duty").json() == "566.50"
+}
+
+test "a surcharge's new rate takes over on the day after the old one ends" {
+  ended = tiles.replace(`"codes"`, `"through":"2027-01-06","codes"`)
+  raised = tiles.replace("2020-01-01", "2027-01-07").replace("23.5", "30")
+  changed = Desk { surcharges: [ended, tiles_area, raised] }
+  expect changed.ask(goods("6907.22", "CN")) == "3500.00 by rate, with tiles 3000.00"
+  expect changed.ask(goods("6907.22", "CN"), "2027-01-06") == "2850.00 by rate, with tiles 2350.00"
+}
+
+fn on_china(name: Str, rate: Str, codes: Str = `"69"`) -> Text {
+  "\{\"name\":\"{name}\",\"from\":\"2020-01-01\",\"codes\":[{codes}],\"origins\":[\"CN\"],\"rate\":{rate}}"
+}
+
+test "a surcharge doesn't count towards the minimum, and is charged once though two codes cover it" {
+  steel = Desk { surcharges: [on_china("bars", `{"percent":20}`, `"72","7214","72"`)] }
+  expect steel.ask(goods("7214.20", "CN", [], 2000)) == "700.00 by minimum, with bars 400.00"
+}
+
+test "a surcharge that comes to nothing is listed" {
+  expect Desk { surcharges: [on_china("nil", `{"percent":0}`)] }.ask(goods("6910", "CN"))
+    == "500.00 by rate, with nil 0.00"
+}
+
+test "a line's whole duty may be 100 billion dirhams, and is looked at after every charge" {
+  line = goods("6910", "CN")
+  most = on_china("most", `{"per_line":99999999500}`)
+  fils = on_china("fils", `{"per_line":0.01}`)
+  expect Desk { surcharges: [most] }.ask(line)
+    == "100000000000.00 by rate, with most 99999999500.00"
+  expect Desk { surcharges: [most, fils] }.ask(line) == too_large
+  expect Desk { surcharges: [most, fils, on_china("area", per("m2"))] }.ask(line) == needs("m2")
+}
+
+test "the surcharges' problems come in the tariff's order, after the preferences'" {
+  area = on_china("area", per("m2"))
+  ruin = on_china("ruin", ruinous)
+  expect Desk { surcharges: [area, ruin] }.ask(goods("6910", "CN")) == needs("m2")
+  expect Desk { surcharges: [ruin, area] }.ask(goods("6910", "CN")) == too_large
+  both = Desk { preferences: [india_at(per("tile")).replace("IN", "CN")], surcharges: [ruin] }
+  expect both.ask(goods("6910", "CN", [certificate])) == needs("tile")
+}
+
+fn with_twenty_surcharges() -> Desk {
+  names = "abcdefghijklmnopqrst".char_list().map(letter => "{letter}".repeat(32))
+  Desk { surcharges: names.map(name => on_china(name, `{"percent":1}`)) }
+}
+
+const too_long = `{"status":"not_quoted","problems":[{"problem":"too_long"}]}` + "\n"
+
+test "a quote that wouldn't fit in a datagram is refused" {
+  crowded = with_twenty_surcharges()
+  expect crowded.reply(List.filled(10, goods("6910", "CN")))
+    .starts_with(`{"status":"quoted","duty":25000.00,`)
+  expect crowded.reply(List.filled(100, goods("6910", "CN"))) == too_long
 }

@@ -14,6 +14,7 @@ pub type Reason =
   | no_exchange_rate(MissingRate)
   | no_value
   | too_large
+  | too_long  // The quote wouldn't fit in a datagram.
 
 pub Reason is Json { tag = :member("problem") }
 

@@ -2,7 +2,7 @@
 // them, so a client whose datagram is lost just sends it again.
 import format
 import json { Json }
-import ./problem { NotQuoted }
+import ./problem { NotQuoted, Problem }
 import ./quote { Quote }
 import ./request { Id, Request }
 import ./tariff { Tariff }
@@ -56,7 +56,7 @@ fn encode(id: Id?, outcome: Outcome) -> Text {
   json.encode(Reply { id, outcome: format.Flat(outcome) }) + "\n"
 }
 
-// Descriptions are the only part of a reply whose size has no limit, so they make room if need be.
+// Descriptions make room if need be. Nothing else does, since a quote has to show every surcharge.
 fn encode_to_fit(id: Id?, take outcome: Outcome) -> Text {
   in_full = encode(id, outcome)
   if in_full.size <= max_datagram_size { return in_full }
@@ -64,10 +64,13 @@ fn encode_to_fit(id: Id?, take outcome: Outcome) -> Text {
     for edit line in quoted.lines { line.entry.description = none }
   }
 
-  // json.encode claims nothing about its size, so the proof needs this test.
   shortened = encode(id, outcome)
-  if shortened.size > max_datagram_size { panic("a reply without descriptions fits in a datagram") }
-  shortened
+  if shortened.size <= max_datagram_size { return shortened }
+
+  // json.encode claims nothing about its size, so the proof needs this test.
+  refusal = encode(id, :not_quoted(NotQuoted { problems: [Problem.on_request(:too_long)] }))
+  if refusal.size > max_datagram_size { panic("one problem fits in a datagram") }
+  refusal
 }
 
 // Returns none if the datagram should get no reply.

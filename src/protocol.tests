@@ -2,6 +2,7 @@ import ./charge
 import ./entries
 import ./money
 import ./samples
+import ./surcharges
 import ./valuation
 
 fn desk(description: Str = "Machinery") -> Tariff {
@@ -176,7 +177,12 @@ test "descriptions are left out if a quote wouldn't fit in a datagram with them"
   expect reply.starts_with(`{"status":"quoted"`) and not reply.contains("description")
 }
 
-test "the longest possible replies fit in a datagram" {
+fn is_sent_whole(outcome: Outcome) -> Bool {
+  reply = encode_to_fit("\0".repeat(64), outcome)
+  reply.size <= 65_507 and not reply.ends_with(`"problems":[{"problem":"too_long"}]}` + "\n")
+}
+
+test "the longest replies with no preference or surcharge fit in a datagram" {
   longest = "x".repeat(32)
   most = money.Amount(100_000_000_000)
   price = charge.Charge.per_unit(charge.UnitPrice { unit: longest, dirhams: 900_000_000_000_000 })
@@ -216,17 +222,22 @@ test "the longest possible replies fit in a datagram" {
     :quoted(Quote { duty: money.Aed(most) * 100, customs_value, lines }),
     :not_quoted(NotQuoted { problems: List.filled(request.max_lines, too_short) }),
   )
-  expect encode_to_fit("\0".repeat(64), outcome).size <= max_datagram_size
+  expect is_sent_whole(outcome)
 }
 
 // The parts are generated, so this also covers a field or a problem that's added later.
-test "a hundred of any line, or of any problem, fit in a datagram" (
+test "a hundred of any line or problem get a reply that fits, and only origin makes one too long" (
   line: quote.QuotedLine,
   refusal: problem.Problem,
   duty: money.Aed,
 ) {
   var wordy = line
   wordy.entry.description = "x".repeat(700)
+  if each(false, true) {
+    wordy.preference = none
+    wordy.surcharges.clear()
+  }
+
   outcome: Outcome = each(
     :quoted(Quote {
       duty,
@@ -236,6 +247,23 @@ test "a hundred of any line, or of any problem, fit in a datagram" (
     :not_quoted(NotQuoted { problems: List.filled(request.max_lines, refusal) }),
   )
   expect encode_to_fit("\0".repeat(64), outcome).size <= 65_507
+  if outcome is :not_quoted(_) or (wordy.preference is none and wordy.surcharges.is_empty()) {
+    expect is_sent_whole(outcome)
+  }
+}
+
+test "a quote may fill a datagram without its descriptions, but is too long with one more byte" {
+  var quoted = quote.quote(desk(), json.decode<Request>(request_with([washer])))
+  paid = surcharges.PaidSurcharge { name: "tiles", rate: :percent(1), amount: 0 }
+  var bare = copy quoted
+  bare.lines[0].entry.description = none
+  bare.lines[0].surcharges = List.filled(1000, paid)
+  while encode("", :quoted(bare)).size < 65_507 - 60 { bare.lines[0].surcharges.push(paid) }
+  quoted.lines[0].surcharges = bare.lines[0].surcharges
+  id = "x".repeat(65_507 - encode("", :quoted(bare)).size)
+  expect encode_to_fit(id, :quoted(quoted)) == encode(id, :quoted(bare))
+  expect encode_to_fit("{id}x", :quoted(quoted))
+    == "\{\"status\":\"not_quoted\",\"id\":\"{id}x\",\"problems\":[\{\"problem\":\"too_long\"}]}\n"
 }
 
 const sample_tariff: [u8] = embed "../examples/tariff.json"

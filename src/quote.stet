@@ -9,19 +9,23 @@ import ./money { Aed, Amount }
 import ./preferences { BaseDuty, UsedPreference }
 import ./problem { NotQuoted, Problem, Reason }
 import ./request { Label, Line, Request }
+import ./surcharges { PaidSurcharge }
 import ./tariff { Tariff }
 import ./valuation { Valuation, Valuations }
 import ./zeros
 
-pub data QuotedLine is Json {
+pub data QuotedLine {
   code: Code,
   duty: Amount,
   basis: Basis,
   exemption: Label?,
   preference: UsedPreference?,
+  surcharges: List<PaidSurcharge> = [],
   customs_value: Valuation,
   entry: Entry,
 }
+
+pub QuotedLine is Json { omits_defaults = true }
 
 pub data Quote is Json { duty: Aed, customs_value: Valuation, lines: List<QuotedLine> }
 
@@ -120,13 +124,15 @@ fn quote_line(
     BaseDuty { duty: Duty { amount: 0, basis: :exemption }, preference: none }
   }
 
+  paid = surcharges.paid_on(tariff.surcharges, meant, consignment.date, measures)
   proof zeros.padding_meets_no_listing(line.code, meant.code, tariff, consignment.date)
   QuotedLine {
     code: line.code,
-    duty: base.duty.amount,
+    duty: surcharges.added_to(base.duty.amount, paid),
     basis: base.duty.basis,
     exemption,
     preference: base.preference,
+    surcharges: paid,
     customs_value,
     entry,
   }

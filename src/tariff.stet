@@ -5,6 +5,7 @@ import ./exchange { ExchangeRate }
 import ./exemptions { Exemption }
 import ./period { Term }
 import ./preferences { Preference }
+import ./surcharges { Surcharge }
 
 // A tariff as the desk wrote it, before it's checked.
 data Draft is Json {
@@ -12,6 +13,7 @@ data Draft is Json {
   exchange_rates: List<ExchangeRate> = [],
   exemptions: List<Exemption> = [],
   preferences: List<Preference> = [],
+  surcharges: List<Surcharge> = [],
 }
 
 pub type Tariff {
@@ -19,6 +21,7 @@ pub type Tariff {
   pub readonly exchange_rates: List<ExchangeRate>,
   pub readonly exemptions: List<Exemption>,
   pub readonly preferences: List<Preference>,
+  pub readonly surcharges: List<Surcharge>,
 }
   claim entries.has_one_a_day(@entries)
   claim exchange.has_one_a_day(@exchange_rates)
@@ -29,6 +32,7 @@ pub type Tariff {
 pub type Ambiguity =
   | two_entries(Term)
   | two_exchange_rates(Term)
+  | two_surcharges(Term)
   | no_conditions(Text)
   | unconditional_preference(Text)
 
@@ -37,6 +41,7 @@ pub Ambiguity is Shown {
     match self {
       :two_entries(term) => "code {term.name} has two entries on {term.from}"
       :two_exchange_rates(term) => "{term.name} has two exchange rates on {term.from}"
+      :two_surcharges(term) => "two surcharges named {term.name} are in force on {term.from}"
       :no_conditions(name) => "the exemption {name} has no conditions, so nothing would pay duty"
       :unconditional_preference(name) => "the preference {name} has no conditions"
     }
@@ -54,6 +59,11 @@ fn Draft.ambiguity(self) -> Ambiguity? {
   })
 
   if period.find_overlap(rate_terms) is some(term) { return :two_exchange_rates(term) }
+  surcharge_terms = @surcharges.map(surcharge => {
+    Term { name: surcharge.name, from: surcharge.from, through: surcharge.through }
+  })
+
+  if period.find_overlap(surcharge_terms) is some(term) { return :two_surcharges(term) }
   if @exemptions.first_where(exemption => not exemption.has_conditions()) is some(unconditional) {
     return :no_conditions(unconditional.name)
   }
@@ -74,6 +84,7 @@ fn accept(take draft: Draft) -> Tariff fails Ambiguity {
       and result.exchange_rates == draft.exchange_rates
       and result.exemptions == draft.exemptions
       and result.preferences == draft.preferences
+      and result.surcharges == draft.surcharges
   }
 
   if draft.ambiguity() is some(ambiguity) { fail ambiguity }
@@ -82,6 +93,7 @@ fn accept(take draft: Draft) -> Tariff fails Ambiguity {
     exchange_rates: draft.exchange_rates,
     exemptions: draft.exemptions,
     preferences: draft.preferences,
+    surcharges: draft.surcharges,
   }
 }
 

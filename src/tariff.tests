@@ -117,3 +117,37 @@ test "a preference is refused for the same mistakes as an exemption" {
   other = if mistake.contains("codes") { `"origins":["IN"]` } else { `"codes":["84"]` }
   expect with_preference(`,"rate":{"percent":2},` + "{other},{mistake}").contains(told)
 }
+
+fn with_surcharges(surcharges: [Str]) -> Text {
+  verdict(`{"entries":[],"surcharges":[` + surcharges.join(",") + "]}")
+}
+
+const tiles = `
+  {"name":"tiles","from":"2020-01-01","through":"2027-01-06","codes":["6907"],"origins":["CN"],
+   "rate":{"percent":23.5}}
+  `
+
+test "two surcharges with one name can't share a day, even for different goods" {
+  next = tiles.replace("2027-01-06", "2027-12-31").replace("6907", each("6907", "72"))
+  other = tiles.replace("tiles", "tiles-area")
+  expect with_surcharges([next.replace("2020-01-01", "2027-01-07"), other, tiles]) == "ok"
+  expect with_surcharges([next.replace("2020-01-01", "2027-01-06"), other, tiles])
+    == "two surcharges named tiles are in force on 2027-01-06"
+}
+
+test "a surcharge has just its own fields, and none is null or empty" {
+  (right, wrong) = each(
+    (`"origins":["CN"],`, ""),
+    (`"codes":["6907"],`, ""),
+    (`["CN"]`, "[]"),
+    (`["CN"]`, "null"),
+    (`["6907"]`, "[]"),
+    (`["6907"]`, "null"),
+    (`"2027-01-06"`, "null"),
+    (`{"percent":23.5}`, "null"),
+    ("2027-01-06", "2019-12-31"),
+    (`"rate"`, `"documents":["permit"],"rate"`),
+    (`"rate"`, `"max_consignment_value":1,"rate"`),
+  )
+  expect with_surcharges([tiles.replace(right, wrong)]).contains("surcharges[0]")
+}
