@@ -98,7 +98,7 @@ pub fn Exemption.covers(self, goods: Code) -> Bool {
   codes.any(code => code.covers(goods))
 }
 
-fn Exemption.codes_narrower_than(self, goods: Code) -> List<Code> {
+pub fn Exemption.codes_narrower_than(self, goods: Code) -> List<Code> {
   codes = @codes else return []
   codes.filter(code => goods.is_broader_than(code))
 }

@@ -3,7 +3,7 @@
 import json { quote }
 import ./protocol
 import ./tariff
-import ./worlds { Cash, Item, Levy, Listed, Relief, Rule, World, array, decimal, object }
+import ./worlds { Cash, Extra, Item, Levy, Listed, Relief, Rule, World, array, decimal, object }
 
 // A problem as the reply should have it.
 data Complaint { line: Int?, json: Text }
@@ -90,6 +90,12 @@ fn World.grants(self, relief: Relief, item: Item, digits: Str) -> Bool {
     and relief.ceiling != :passed
 }
 
+fn World.imposes(self, extra: Extra, item: Item, digits: Str) -> Bool {
+  extra.span.has(@day)
+    and extra.origins.has(item.origin)
+    and extra.codes().any(code => digits.starts_with(code.digits))
+}
+
 // The pair 99 stands for unlisted goods.
 const full_codes: List<Text> = [
   "010000", "010099", "010100", "010101", "010102", "010199", "010299", "019999",
@@ -97,8 +103,12 @@ const full_codes: List<Text> = [
 
 fn World.lists(self, digits: Str) -> Bool {
   @listed_rules().any(rule => rule.span.has(@day) and rule.code.digits == digits)
-    or @listed_reliefs()
-      .any(relief => relief.span.has(@day) and relief.codes.any(code => code.digits == digits))
+    or @extras.any(
+      extra => extra.span.has(@day) and extra.codes().any(code => code.digits == digits)
+    )
+    or (@listed_reliefs() + @listed_offers().map(offer => offer.conditions)).any(
+      relief => relief.span.has(@day) and relief.codes.any(code => code.digits == digits)
+    )
 }
 
 // What's left of a code when its padding has been taken off.
@@ -144,6 +154,26 @@ fn World.certain_relief(self, item: Item, line: Int) -> Int? {
   partial = reliefs.filter(relief => goods.any(full => @grants(relief, item, full)))
   if partial.is_empty() { return none }
   fail too_short(item, line, code => partial.any(relief => relief.codes.has(code)))
+}
+
+// Fails if a surcharge, or a preference that could be used, holds for just some of the goods.
+fn World.check_origin_is_certain(self, item: Item, line: Int, is_exempt: Bool) {
+  goods = full_codes.filter(full => full.starts_with(item.code.digits))
+  var partial = List<Listed>()
+  for extra in @extras {
+    if 0 < goods.count(full => @imposes(extra, item, full)) < goods.size {
+      partial += extra.codes()
+    }
+  }
+
+  for offer in @listed_offers() {
+    if not is_exempt
+        and 0 < goods.count(full => @grants(offer.conditions, item, full)) < goods.size {
+      partial += offer.conditions.codes
+    }
+  }
+
+  if not partial.is_empty() { fail too_short(item, line, code => partial.has(code)) }
 }
 
 fn owed(levy: Levy, item: Item, line: Int, customs_fils: Int) -> Int {
@@ -198,18 +228,29 @@ fn World.charged(self, sent: Item, line: Int, figures: Figures) -> Charged {
   item = Item { ..sent, code: @meant_by(sent.digits()), added_zeros: 0 }
   rule = @certain_rule(item, line)
   relief = @certain_relief(item, line)
+  @check_origin_is_certain(item, line, relief is not none)
   var way = Way { duty: 0, basis: "exemption", preference: none }
   if relief is none {
     way = @ways(rule, item, line, figures.total()).sorted_by(one => one.duty)[0]
   }
 
-  duty = way.duty
+  var duty = way.duty, paid = List<Text>()
+  for place, extra in @extras {
+    if not @imposes(extra, item, item.code.digits) { continue }
+    amount = owed(extra.rate, item, line, figures.total())
+    duty += amount
+    name = quote("extra-{place}")
+    paid.push(object([("name", name), ("rate", extra.rate.json), ("amount", decimal(amount, 2))]))
+  }
+
+  if duty > 100 * 100_000_000_000 { fail complaint("too_large", line) }
   written = object([
     ("code", quote(sent.digits())),
     ("duty", decimal(duty, 2)),
     ("basis", quote(way.basis)),
     ("exemption", relief.map(place => quote("relief-{place}"))),
     ("preference", way.preference),
+    ("surcharges", if paid.is_empty() { none } else { array(paid) }),
     ("customs_value", figures.json()),
     ("entry", rule.json()),
   ])
@@ -242,7 +283,8 @@ fn Refusal.json(self) -> Text {
 fn World.servers_reply(self) -> Text {
   consignment_fils = @values().whole.total() catch _ { 0 }  // Then no ceiling is looked at.
   desk = tariff.parse(@tariff_json(consignment_fils))
-  protocol.reply_to(desk, @request_json() + " ".repeat(200 * @items.size)) else panic("no reply")
+  padding = " ".repeat((200 + 40 * @extras.size) * @items.size)
+  protocol.reply_to(desk, @request_json() + padding) else panic("no reply")
 }
 
 // After a refusal, it takes out the lines that were named and asks again, so most worlds are
@@ -260,13 +302,21 @@ fn expect_agreement(world: World) {
     return
   }
 
-  expect reply == quoted + "\n"
+  too_long = Refusal { complaints: [complaint("too_long", none)] }
+  expect reply == (if quoted.size < 65_507 { quoted } else { too_long.json() }) + "\n"
 }
 
-test "the server agrees with a plain model" (world: World) { expect_agreement(world) }
+// Each list refuses some lines, so a world is also tried without it.
+fn expect_agreement_in_parts(world: World) {
+  expect_agreement(world)
+  expect_agreement(World { ..world, offers: [], extras: [] })
+  expect_agreement(World { ..world, reliefs: [], extras: [] })
+}
+
+test "the server agrees with a plain model" (world: World) { expect_agreement_in_parts(world) }
 
 // Generated lists are short, so this repeats their items. That also makes ties for the spare fils.
 test "the server agrees with the model on a hundred lines" (world: World) {
   items = List.filled_by(100, i => world.items[i % world.items.size])
-  expect_agreement(World { ..world, items })
+  expect_agreement_in_parts(World { ..world, items })
 }

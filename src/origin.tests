@@ -257,3 +257,65 @@ test "a quote that wouldn't fit in a datagram is refused" {
     .starts_with(`{"status":"quoted","duty":25000.00,`)
   expect crowded.reply(List.filled(100, goods("6910", "CN"))) == too_long
 }
+
+fn asks_for(longer_codes: [Text], more: Int = 0) -> Text {
+  listed = json.encode(copy longer_codes)
+  "[\{\"problem\":\"code_too_short\",\"line\":1,\"longer_codes\":{listed},\"more\":{more}}]"
+}
+
+test "a short code is asked about if more digits could bring a surcharge, even if it's exempt" {
+  documents: List<Str> = each([], [licence])
+  expect desk.ask(goods("69", "CN", documents)) == asks_for(["6907", "690721"])
+  expect desk.ask(goods(each("6907", "6907.00"), "CN", documents)) == asks_for(["690721"])
+}
+
+test "a short code is enough if no more digits would bring a preference or a surcharge" {
+  expect desk.ask(goods(each("69", "6907", "6907.00"), "ES")) == "500.00 by rate"
+  expect desk.ask(goods("6907", "CN"), "2026-12-31") == "2850.00 by rate, with tiles 2350.00"
+  expect desk.ask(goods("72", "IN")) == "1000.00 by rate"
+}
+
+test "a short code is asked about if more digits could bring a preference, unless it's exempt" {
+  expect desk.ask(goods("72", "IN", [certificate])) == asks_for(["7214"])
+  expect desk.ask(goods("72", "IN", [certificate, licence]))
+    == "0.00 by exemption, exempt as factory"
+}
+
+test "a longer code is asked for even if the duty would be the same, unless its item covers the line" {
+  nil = on_china("nil", `{"percent":0}`, `"6907"`)
+  expect Desk { surcharges: [nil] }.ask(goods("69", "CN")) == asks_for(["6907"])
+  both = Desk {
+    preferences: [india.replace(`"72"`, `"6907"`).replace("IN", "CN")],
+    surcharges: [on_china("nil", `{"percent":0}`, `"6907","69"`)],
+  }
+
+  expect both.ask(goods("69", "CN", [certificate]))
+    == "200.00 by preference, under india, with nil 0.00"
+}
+
+test "the longer codes of both lists come together, sorted and limited, before a charge's problem" {
+  codes = List.filled_by(25, i => "72{(i + 1).zero_pad(2)}")
+  listed = codes[3..].reversed().map(code => json.quote(code)).join(",")
+  both = Desk {
+    steel_rate: per("bar"),
+    preferences: [india_steel.replace(`"7214"`, `"7204","7203","7202","7201"`).replace("IN", "CN")],
+    surcharges: [on_china("bars", ruinous, listed)],
+  }
+
+  expect both.ask(goods("72", "CN", [certificate])) == asks_for(codes[..20], more: 5)
+  expect both.ask(goods("72", "CN", [certificate, licence])) == asks_for(codes[3..23], more: 2)
+}
+
+test "zeros that a surcharge or a preference lists aren't padding, while it's in force" {
+  listed = Desk { surcharges: [tiles, tiles_area.replace("6907.21", "6907.00")] }
+  expect listed.ask(goods("6907.00.00", "CN", m2: 400))
+    == "3350.00 by rate, with tiles 2350.00 tiles-area 500.00"
+
+  for_others = tiles_area.replace("6907.21", "6900").replace("CN", "ES")
+  chapter = each(
+    Desk { surcharges: [tiles, for_others] },
+    Desk { preferences: [for_others], surcharges: [tiles] },
+  )
+  expect chapter.ask(goods("6900.00", "CN")) == "500.00 by rate"
+  expect chapter.ask(goods("6900.00", "CN"), "2026-12-31") == asks_for(["6907"])
+}

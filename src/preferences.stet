@@ -2,6 +2,7 @@
 import format
 import json { Json }
 import ./charge { Charge, Measures }
+import ./code { Code }
 import ./entries { Duty, Entry }
 import ./exemptions { Consignment, Exemption }
 import ./problem { Reason }
@@ -44,4 +45,16 @@ pub fn lowest_duty(
   }
 
   lowest
+}
+
+// Returns the longer codes that would bring the line under a preference which it doesn't meet yet.
+pub fn longer_codes(preferences: [Preference], line: Line, consignment: Consignment) -> List<Code> {
+  preferences.flat_map(preference => {
+    terms = preference.terms()
+    if terms.is_open_to(line, consignment) and not terms.covers(line.code) {
+      terms.codes_narrower_than(line.code)
+    } else {
+      []
+    }
+  })
 }

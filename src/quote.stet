@@ -7,7 +7,7 @@ import ./entries { Basis, Duty, Entry }
 import ./exemptions { Consignment }
 import ./money { Aed, Amount }
 import ./preferences { BaseDuty, UsedPreference }
-import ./problem { NotQuoted, Problem, Reason }
+import ./problem { LongerCodes, NotQuoted, Problem, Reason }
 import ./request { Label, Line, Request }
 import ./surcharges { PaidSurcharge }
 import ./tariff { Tariff }
@@ -117,6 +117,13 @@ fn quote_line(
   meant = Line { ..line, code: zeros.trim(line.code, tariff, consignment.date) }
   entry = entries.find(tariff.entries, meant.code, consignment.date)
   exemption = exemptions.find(tariff.exemptions, meant, consignment)?.name
+  var longer = surcharges.longer_codes(tariff.surcharges, meant, consignment.date)
+  if exemption is none {
+    longer += preferences.longer_codes(tariff.preferences, meant, consignment)
+  }
+
+  if not longer.is_empty() { fail :code_too_short(LongerCodes.of(longer)) }
+
   measures = Measures { customs_value: customs_value.total, kg: line.kg, quantity: line.quantity }
   base = if exemption is none {
     preferences.lowest_duty(tariff.preferences, entry, meant, consignment, measures)

@@ -58,3 +58,14 @@ pub fn added_to(base: Amount, paid: [PaidSurcharge]) -> Amount fails Reason {
 
   duty
 }
+
+// Returns the longer codes that would bring the line under a surcharge which it doesn't pay yet.
+pub fn longer_codes(surcharges: [Surcharge], line: Line, date: Date) -> List<Code> {
+  surcharges.flat_map(surcharge => {
+    if surcharge.is_open_to(line, date) and not surcharge.covers(line.code) {
+      surcharge.codes.filter(code => line.code.is_broader_than(code))
+    } else {
+      []
+    }
+  })
+}

@@ -110,6 +110,17 @@ fn Relief.has_conditions(self) -> Bool {
 // A preference.
 pub data Offer { conditions: Relief, rate: Levy }
 
+// A surcharge, which is named by its place in the list.
+pub data Extra {
+  span: Span,
+  code: Listed,
+  more_codes: List<Listed>,
+  origins: [Origin; 2],
+  rate: Levy,
+}
+
+pub fn Extra.codes(self) -> List<Listed> { @more_codes + [@code] }
+
 pub type Items = List<Item> where 1 <= it.size <= 100
 
 // The chapter's terms, if it has any, hold on every day.
@@ -118,6 +129,7 @@ pub data World {
   rules: List<Rule>,
   reliefs: List<Relief>,
   offers: List<Offer>,
+  extras: List<Extra>,
   day: Day,
   freight: Cash,
   is_freight_by_value: Bool,
@@ -197,6 +209,17 @@ fn Relief.json(self, name: Str, consignment_fils: Int, rate: Levy? = none) -> Te
   ])
 }
 
+fn Extra.json(self, place: Int) -> Text {
+  object([
+    ("name", quote("extra-{place}")),
+    ("from", date(@span.first else 1)),
+    ("through", @span.last.map(date)),
+    ("codes", names_if_any(@codes().map(code => code.digits))),
+    ("origins", names_if_any(@origins.map(origin => origin.code))),
+    ("rate", @rate.json),
+  ])
+}
+
 fn Coin.rates_json(self) -> List<Text> {
   List.filled_by(@rates.size, i => object([
     ("currency", quote(@code)),
@@ -222,6 +245,7 @@ pub fn World.tariff_json(self, consignment_fils: Int) -> Text {
     ("exchange_rates", array(foreign.flat_map(coin => coin.rates_json()))),
     ("exemptions", array(exemptions)),
     ("preferences", array(preferences)),
+    ("surcharges", array(List.filled_by(@extras.size, i => @extras[i].json(i)))),
   ])
 }
 

@@ -1,6 +1,7 @@
 // Invoice systems fill a short code out with zeros, which say nothing about the goods.
 import time { Date }
 import ./code { Code }
+import ./exemptions { Exemption }
 import ./period
 import ./tariff { Tariff }
 
@@ -29,7 +30,15 @@ pub spec fn is_only_padding(long: Code, short: Code, tariff: Tariff, date: Date)
   }
 }
 
-// Returns the codes that are in force and cover this one, whatever an exemption's other conditions.
+fn codes_covering(code: Code, terms: Exemption, date: Date) -> List<Code> {
+  if terms.period().has(date) and terms.codes is some(codes) {
+    codes.filter(listed => listed.covers(code))
+  } else {
+    []
+  }
+}
+
+// Returns the codes that are in force and cover this one, whatever other conditions go with them.
 fn listed_codes_covering(code: Code, tariff: Tariff, date: Date) -> List<Code> {
   claim every other: Code {
     result.has(other) == (other.covers(code) and is_listed(other, tariff, date))
@@ -38,15 +47,18 @@ fn listed_codes_covering(code: Code, tariff: Tariff, date: Date) -> List<Code> {
   of_entries = tariff.entries
     .filter(entry => entry.code.covers(code) and entry.period().has(date))
     .map(entry => entry.code)
-  of_exemptions = tariff.exemptions.flat_map(exemption => {
-    if exemption.period().has(date) and exemption.codes is some(codes) {
-      codes.filter(listed => listed.covers(code))
+  of_exemptions = tariff.exemptions.flat_map(exemption => codes_covering(code, exemption, date))
+  of_preferences =
+    tariff.preferences.flat_map(preference => codes_covering(code, preference.terms(), date))
+  of_surcharges = tariff.surcharges.flat_map(surcharge => {
+    if surcharge.period().has(date) {
+      surcharge.codes.filter(listed => listed.covers(code))
     } else {
       []
     }
   })
 
-  of_entries + of_exemptions
+  of_entries + of_exemptions + of_preferences + of_surcharges
 }
 
 // Takes 00 pairs off the end of a line's code, but stops at a code that the tariff lists.
