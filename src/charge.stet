@@ -37,14 +37,26 @@ spec fn exact(charge: Charge, measures: Measures) -> Int? {
   }
 }
 
-// Whether the charge, to the nearest fils, is no more than `duty`.
-pub spec fn is_covered_by(charge: Charge, measures: Measures, duty: Aed) -> Bool {
-  exact(charge, measures) is some(owed) and owed < duty.units * 1_000_000 + 500_000
+// Whether the charge, to the nearest fils, is no more than `fils`.
+pub spec fn is_covered_by(charge: Charge, measures: Measures, fils: Int) -> Bool {
+  exact(charge, measures) is some(owed) and owed < fils * 1_000_000 + 500_000
 }
 
-// Whether the charge, to the nearest fils, is `duty`.
-pub spec fn comes_to(charge: Charge, measures: Measures, duty: Aed) -> Bool {
-  exact(charge, measures) is some(owed) and -500_000 < duty.units * 1_000_000 - owed <= 500_000
+// Whether the charge, to the nearest fils, is `fils`.
+pub spec fn comes_to(charge: Charge, measures: Measures, fils: Int) -> Bool {
+  exact(charge, measures) is some(owed) and -500_000 < fils * 1_000_000 - owed <= 500_000
+}
+
+// Whether the charge has the count that it needs, and isn't too large.
+pub spec fn can_be_worked_out(charge: Charge, measures: Measures) -> Bool {
+  exact(charge, measures) is not none and not money.is_too_large(in_fils(charge, measures))
+}
+
+// What a charge that can be worked out comes to.
+pub spec fn in_fils(charge: Charge, measures: Measures) -> Int {
+  claim result >= 0
+
+  ((exact(charge, measures) else 0) + 500_000) / 1_000_000
 }
 
 // Whether it's true that the charge can't be worked out, for this reason.
@@ -57,7 +69,9 @@ pub spec fn justifies(reason: Reason, charge: Charge, measures: Measures) -> Boo
 }
 
 pub fn Charge.on(self, measures: Measures) -> Amount fails Reason {
-  claim if succeeds { comes_to(self, measures, result) }
+  claim if succeeds { comes_to(self, measures, result.units) }
+  claim if succeeds { result.units == in_fils(self, measures) }
+  claim succeeds == can_be_worked_out(self, measures)
   claim if fails reason { justifies(reason, self, measures) }
 
   fils = match self {

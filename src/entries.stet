@@ -3,7 +3,7 @@ import json { Json }
 import time { Date }
 import ./charge { Charge, Measures }
 import ./code { Code }
-import ./money { Aed, Amount }
+import ./money { Amount }
 import ./period { Period }
 import ./problem { LongerCodes, Reason }
 
@@ -28,21 +28,34 @@ pub Basis is Json
 
 pub data Duty { amount: Amount, basis: Basis }
 
-// Whether `amount` is the greater of the entry's rate and its minimum.
-pub spec fn is_duty_under(entry: Entry, measures: Measures, amount: Aed) -> Bool {
+// Whether `fils` is the greater of the entry's rate and its minimum.
+pub spec fn is_duty_under(entry: Entry, measures: Measures, fils: Int) -> Bool {
   if entry.minimum is some(minimum) {
-    charge.is_covered_by(entry.rate, measures, amount)
-      and charge.is_covered_by(minimum, measures, amount)
-      and (charge.comes_to(entry.rate, measures, amount)
-        or charge.comes_to(minimum, measures, amount))
+    charge.is_covered_by(entry.rate, measures, fils)
+      and charge.is_covered_by(minimum, measures, fils)
+      and (charge.comes_to(entry.rate, measures, fils) or charge.comes_to(minimum, measures, fils))
   } else {
-    charge.comes_to(entry.rate, measures, amount)
+    charge.comes_to(entry.rate, measures, fils)
   }
 }
 
 // A duty's basis is the rate if the rate comes to that much, and otherwise it's the minimum.
-pub spec fn basis_under(entry: Entry, measures: Measures, amount: Aed) -> Basis {
-  if charge.comes_to(entry.rate, measures, amount) { :rate } else { :minimum }
+pub spec fn basis_under(entry: Entry, measures: Measures, fils: Int) -> Basis {
+  if charge.comes_to(entry.rate, measures, fils) { :rate } else { :minimum }
+}
+
+pub spec fn can_be_worked_out(entry: Entry, measures: Measures) -> Bool {
+  charge.can_be_worked_out(entry.rate, measures)
+    and if entry.minimum is some(minimum) { charge.can_be_worked_out(minimum, measures) }
+}
+
+pub spec fn minimum_in_fils(entry: Entry, measures: Measures) -> Int {
+  if entry.minimum is some(minimum) { charge.in_fils(minimum, measures) } else { 0 }
+}
+
+// The duty in fils if this rate is charged, with the entry's minimum.
+pub spec fn duty_at(rate: Charge, entry: Entry, measures: Measures) -> Int {
+  max(charge.in_fils(rate, measures), minimum_in_fils(entry, measures))
 }
 
 // Whether it's true that the entry's rate or its minimum can't be worked out, for this reason.
@@ -52,8 +65,13 @@ pub spec fn justifies_no_duty(reason: Reason, entry: Entry, measures: Measures) 
 }
 
 pub fn Entry.duty_on(self, measures: Measures) -> Duty fails Reason {
-  claim if succeeds { is_duty_under(self, measures, result.amount) }
-  claim if succeeds { result.basis == basis_under(self, measures, result.amount) }
+  claim if succeeds { is_duty_under(self, measures, result.amount.units) }
+  claim if succeeds {
+    result.basis == basis_under(self, measures, result.amount.units)
+  }
+
+  claim if succeeds { result.amount.units == duty_at(@rate, self, measures) }
+  claim succeeds == can_be_worked_out(self, measures)
   claim if fails reason { justifies_no_duty(reason, self, measures) }
 
   by_rate = @rate.on(measures)

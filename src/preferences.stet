@@ -3,7 +3,7 @@ import format
 import json { Json }
 import ./charge { Charge, Measures }
 import ./code { Code }
-import ./entries { Duty, Entry }
+import ./entries { Basis, Duty, Entry }
 import ./exemptions { Consignment, Exemption }
 import ./problem { Reason }
 import ./request { Label, Line }
@@ -19,6 +19,81 @@ pub data UsedPreference is Json { name: Label, rate: Charge }
 // A line's duty before any surcharge.
 pub data BaseDuty { duty: Duty, preference: UsedPreference? }
 
+// Whether goods that are otherwise like the line's would meet every condition with this code.
+spec fn is_met(preference: Preference, code: Code, line: Line, consignment: Consignment) -> Bool {
+  exemptions.qualifies(preference.terms(), code.digits, line, consignment)
+}
+
+spec fn basis_under(rate: Charge, entry: Entry, measures: Measures) -> Basis {
+  is_raised = entries.minimum_in_fils(entry, measures) > charge.in_fils(rate, measures)
+  if is_raised { :minimum } else { :preference }
+}
+
+// Whether no way to charge the line, the ordinary one or under a preference, is less than `fils`.
+pub spec fn costs_at_least(
+  fils: Int,
+  preferences: [Preference],
+  entry: Entry,
+  line: Line,
+  consignment: Consignment,
+  measures: Measures,
+) -> Bool {
+  entries.can_be_worked_out(entry, measures)
+    and fils <= entries.duty_at(entry.rate, entry, measures)
+    and every preference in preferences {
+      if is_met(preference, line.code, line, consignment) {
+        charge.can_be_worked_out(preference.rate, measures)
+          and fils <= entries.duty_at(preference.rate, entry, measures)
+      }
+    }
+}
+
+// Whether this is the lowest duty, with the basis and the preference of the first way to reach it.
+pub spec fn is_lowest(
+  fils: Int,
+  basis: Basis,
+  used: UsedPreference?,
+  preferences: [Preference],
+  entry: Entry,
+  line: Line,
+  consignment: Consignment,
+  measures: Measures,
+) -> Bool {
+  costs_at_least(fils, preferences, entry, line, consignment, measures)
+    and if used is some(named) {
+      fils == entries.duty_at(named.rate, entry, measures)
+        and fils < entries.duty_at(entry.rate, entry, measures)
+        and basis == basis_under(named.rate, entry, measures)
+        and any i, preference in preferences {
+          preference.terms().name == named.name
+            and preference.rate == named.rate
+            and is_met(preference, line.code, line, consignment)
+            and every earlier in 0..i {
+              if is_met(preferences[earlier], line.code, line, consignment) {
+                fils < entries.duty_at(preferences[earlier].rate, entry, measures)
+              }
+            }
+        }
+    } else {
+      entries.is_duty_under(entry, measures, fils)
+        and basis == entries.basis_under(entry, measures, fils)
+    }
+}
+
+// Whether it's true that a preference which the line meets can't be worked out, for this reason.
+pub spec fn justifies(
+  reason: Reason,
+  preferences: [Preference],
+  line: Line,
+  consignment: Consignment,
+  measures: Measures,
+) -> Bool {
+  any preference in preferences {
+    is_met(preference, line.code, line, consignment)
+      and charge.justifies(reason, preference.rate, measures)
+  }
+}
+
 // The entry's minimum still applies.
 fn Preference.duty_on(self, entry: Entry, measures: Measures) -> Duty fails Reason {
   duty = Entry { ..entry, rate: @rate }.duty_on(measures)
@@ -33,8 +108,32 @@ pub fn lowest_duty(
   consignment: Consignment,
   measures: Measures,
 ) -> BaseDuty fails Reason {
+  claim if succeeds {
+    is_lowest(
+      result.duty.amount.units, result.duty.basis, result.preference, preferences, entry, line,
+      consignment, measures,
+    )
+  }
+
+  claim succeeds == costs_at_least(0, preferences, entry, line, consignment, measures)
+  claim if fails reason {
+    entries.justifies_no_duty(reason, entry, measures)
+      or justifies(reason, preferences, line, consignment, measures)
+  }
+
   var lowest = BaseDuty { duty: entry.duty_on(measures), preference: none }
-  for preference in preferences {
+  for at, preference in preferences {
+    invariant is_lowest(
+      lowest.duty.amount.units,
+      lowest.duty.basis,
+      lowest.preference,
+      preferences[..at],
+      entry,
+      line,
+      consignment,
+      measures,
+    )
+
     terms = preference.terms()
     if not (terms.is_open_to(line, consignment) and terms.covers(line.code)) { continue }
     duty = preference.duty_on(entry, measures)
@@ -47,8 +146,36 @@ pub fn lowest_duty(
   lowest
 }
 
+// Whether the line would meet the same preferences, whatever digits were added to its code.
+pub spec fn is_settled(preferences: [Preference], line: Line, consignment: Consignment) -> Bool {
+  every preference in preferences {
+    every full: Code {
+      if full.digits.starts_with(line.code.digits) {
+        is_met(preference, full, line, consignment)
+          == is_met(preference, line.code, line, consignment)
+      }
+    }
+  }
+}
+
+// Whether the line would meet a preference with this longer code that it doesn't with its own.
+pub spec fn would_gain_one(
+  longer: Code,
+  preferences: [Preference],
+  line: Line,
+  consignment: Consignment,
+) -> Bool {
+  line.code.is_broader_than(longer) and any preference in preferences {
+    is_met(preference, longer, line, consignment)
+      and not is_met(preference, line.code, line, consignment)
+  }
+}
+
 // Returns the longer codes that would bring the line under a preference which it doesn't meet yet.
 pub fn longer_codes(preferences: [Preference], line: Line, consignment: Consignment) -> List<Code> {
+  claim result.is_empty() == is_settled(preferences, line, consignment)
+  claim every longer in result { would_gain_one(longer, preferences, line, consignment) }
+
   preferences.flat_map(preference => {
     terms = preference.terms()
     if terms.is_open_to(line, consignment) and not terms.covers(line.code) {

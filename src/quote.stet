@@ -47,16 +47,24 @@ spec fn keeps_the_rules(
     quantity: line.quantity,
   }
 
+  due = surcharges.due_on(tariff.surcharges, line, consignment.date)
+  base_fils = quoted.duty.units - surcharges.total_in_fils(due, measures)
   entries.is_most_specific(quoted.entry, tariff.entries, line.code, consignment.date)
     and not entries.hides_other_rates(quoted.entry, tariff.entries, line.code, consignment.date)
+    and surcharges.is_settled(tariff.surcharges, line, consignment.date)
+    and surcharges.are_paid(quoted.surcharges, due, measures)
     and if quoted.exemption is some(name) {
-      quoted.duty == 0
+      base_fils == 0
         and quoted.basis == :exemption
+        and quoted.preference is none
         and exemptions.is_first_met(name, tariff.exemptions, line, consignment)
     } else {
       exemptions.is_dutiable(tariff.exemptions, line, consignment)
-        and entries.is_duty_under(quoted.entry, measures, quoted.duty)
-        and quoted.basis == entries.basis_under(quoted.entry, measures, quoted.duty)
+        and preferences.is_settled(tariff.preferences, line, consignment)
+        and preferences.is_lowest(
+          base_fils, quoted.basis, quoted.preference, tariff.preferences, quoted.entry, line,
+          consignment, measures,
+        )
     }
 }
 
@@ -72,6 +80,51 @@ spec fn is_by_tariff(
     and keeps_the_rules(quoted, as_meant(line, tariff, consignment.date), consignment, tariff)
 }
 
+// Whether each code that's asked about would bring a surcharge, or a preference that could be used.
+spec fn justifies_asking(
+  reason: Reason,
+  line: Line,
+  consignment: Consignment,
+  tariff: Tariff,
+) -> Bool {
+  reason is :code_too_short(asked)
+    and asked.longer_codes.size > 0
+    and every longer in asked.longer_codes {
+      surcharges.would_gain_one(longer, tariff.surcharges, line, consignment.date)
+        or (exemptions.is_dutiable(tariff.exemptions, line, consignment)
+          and preferences.would_gain_one(longer, tariff.preferences, line, consignment))
+    }
+}
+
+// Whether it's true that one of the line's charges, or their sum, can't be worked out.
+spec fn justifies_no_duty(
+  reason: Reason,
+  line: Line,
+  measures: Measures,
+  consignment: Consignment,
+  tariff: Tariff,
+) -> Bool {
+  due = surcharges.due_on(tariff.surcharges, line, consignment.date)
+  fils_to_spare = 100 * 100_000_000_000 - surcharges.total_in_fils(due, measures)
+  surcharges.justifies(reason, due, measures)
+    or (reason is :too_large and fils_to_spare < 0)
+    or (exemptions.is_dutiable(tariff.exemptions, line, consignment)
+      and any entry in tariff.entries {
+        entries.is_most_specific(entry, tariff.entries, line.code, consignment.date)
+          and (entries.justifies_no_duty(reason, entry, measures)
+            or preferences.justifies(reason, tariff.preferences, line, consignment, measures)
+            or (reason is :too_large
+              and preferences.costs_at_least(
+                fils_to_spare + 1,
+                tariff.preferences,
+                entry,
+                line,
+                consignment,
+                measures,
+              )))
+      })
+}
+
 // Whether it's true that the line can't be quoted, for this reason.
 spec fn justifies(
   reason: Reason,
@@ -84,11 +137,8 @@ spec fn justifies(
   measures = Measures { customs_value: customs_value.total, kg: line.kg, quantity: line.quantity }
   entries.justifies(reason, tariff.entries, line.code, consignment.date)
     or exemptions.justifies(reason, tariff.exemptions, line, consignment)
-    or (exemptions.is_dutiable(tariff.exemptions, line, consignment)
-      and any entry in tariff.entries {
-        entries.is_most_specific(entry, tariff.entries, line.code, consignment.date)
-          and entries.justifies_no_duty(reason, entry, measures)
-      })
+    or justifies_asking(reason, line, consignment, tariff)
+    or justifies_no_duty(reason, line, measures, consignment, tariff)
 }
 
 // Whether there's a quote for the line that would keep all of the rules.
@@ -132,6 +182,7 @@ fn quote_line(
   }
 
   paid = surcharges.paid_on(tariff.surcharges, meant, consignment.date, measures)
+  proof surcharges.more_digits_keep_what_is_due(tariff.surcharges, meant, line, consignment.date)
   proof zeros.padding_meets_no_listing(line.code, meant.code, tariff, consignment.date)
   QuotedLine {
     code: line.code,

@@ -25,6 +25,55 @@ pub fn Surcharge.period(self) -> Period { Period { from: @from, through: @throug
 // What a quote says about a surcharge that a line pays.
 pub data PaidSurcharge is Json { name: Label, rate: Charge, amount: Amount }
 
+spec fn is_in_force(surcharge: Surcharge, date: Date) -> Bool {
+  period.is_within(date, surcharge.from, surcharge.through)
+}
+
+// Whether no name has two surcharges on any day.
+pub spec fn has_one_a_day(surcharges: [Surcharge]) -> Bool {
+  every j in 0..surcharges.size {
+    every i in 0..j {
+      if surcharges[i].name == surcharges[j].name {
+        every date: Date {
+          not (is_in_force(surcharges[i], date) and is_in_force(surcharges[j], date))
+        }
+      }
+    }
+  }
+}
+
+// Whether the surcharge is on goods with this code, from the line's origin.
+pub spec fn applies(surcharge: Surcharge, code: Code, line: Line, date: Date) -> Bool {
+  is_in_force(surcharge, date)
+    and surcharge.origins.has(line.origin)
+    and any listed in surcharge.codes { code.digits.starts_with(listed.digits) }
+}
+
+pub spec fn due_on(surcharges: [Surcharge], line: Line, date: Date) -> [Surcharge] {
+  surcharges.filter(surcharge => applies(surcharge, line.code, line, date))
+}
+
+pub spec fn total_in_fils(due: [Surcharge], measures: Measures) -> Int {
+  due.sum(surcharge => charge.in_fils(surcharge.rate, measures))
+}
+
+// Whether just these surcharges are paid, in their order, each to the nearest fils.
+pub spec fn are_paid(paid: [PaidSurcharge], due: [Surcharge], measures: Measures) -> Bool {
+  paid.size == due.size
+    and paid.sum(one => one.amount.units) == total_in_fils(due, measures)
+    and every i, surcharge in due {
+      paid[i].name == surcharge.name
+        and paid[i].rate == surcharge.rate
+        and charge.can_be_worked_out(surcharge.rate, measures)
+        and paid[i].amount.units == charge.in_fils(surcharge.rate, measures)
+    }
+}
+
+// Whether it's true that one of the surcharges can't be worked out, for this reason.
+pub spec fn justifies(reason: Reason, due: [Surcharge], measures: Measures) -> Bool {
+  any surcharge in due { charge.justifies(reason, surcharge.rate, measures) }
+}
+
 // Whether every condition but the one on codes is met.
 fn Surcharge.is_open_to(self, line: Line, date: Date) -> Bool {
   @period().has(date) and @origins.has(line.origin)
@@ -39,8 +88,13 @@ pub fn paid_on(
   date: Date,
   measures: Measures,
 ) -> List<PaidSurcharge> fails Reason {
+  claim if succeeds { are_paid(result, due_on(surcharges, line, date), measures) }
+  claim if fails reason { justifies(reason, due_on(surcharges, line, date), measures) }
+
   var paid = List<PaidSurcharge>()
-  for surcharge in surcharges {
+  for at, surcharge in surcharges {
+    invariant are_paid(paid, due_on(surcharges[..at], line, date), measures)
+
     if not (surcharge.is_open_to(line, date) and surcharge.covers(line.code)) { continue }
     amount = surcharge.rate.on(measures)
     paid.push(PaidSurcharge { name: surcharge.name, rate: surcharge.rate, amount })
@@ -51,6 +105,14 @@ pub fn paid_on(
 
 // Returns a line's whole duty.
 pub fn added_to(base: Amount, paid: [PaidSurcharge]) -> Amount fails Reason {
+  claim if succeeds {
+    result.units == base.units + paid.sum(one => one.amount.units)
+  }
+
+  claim if fails reason {
+    reason is :too_large and money.is_too_large(base.units + paid.sum(one => one.amount.units))
+  }
+
   var duty = base
   for surcharge in paid {
     duty = Amount.of(duty + surcharge.amount) else fail :too_large
@@ -59,8 +121,29 @@ pub fn added_to(base: Amount, paid: [PaidSurcharge]) -> Amount fails Reason {
   duty
 }
 
+// Whether the same surcharges would be on the line, whatever digits were added to its code.
+pub spec fn is_settled(surcharges: [Surcharge], line: Line, date: Date) -> Bool {
+  every surcharge in surcharges {
+    every full: Code {
+      if full.digits.starts_with(line.code.digits) {
+        applies(surcharge, full, line, date) == applies(surcharge, line.code, line, date)
+      }
+    }
+  }
+}
+
+// Whether a surcharge would be on the line with this longer code that isn't with its own.
+pub spec fn would_gain_one(longer: Code, surcharges: [Surcharge], line: Line, date: Date) -> Bool {
+  line.code.is_broader_than(longer) and any surcharge in surcharges {
+    applies(surcharge, longer, line, date) and not applies(surcharge, line.code, line, date)
+  }
+}
+
 // Returns the longer codes that would bring the line under a surcharge which it doesn't pay yet.
 pub fn longer_codes(surcharges: [Surcharge], line: Line, date: Date) -> List<Code> {
+  claim result.is_empty() == is_settled(surcharges, line, date)
+  claim every longer in result { would_gain_one(longer, surcharges, line, date) }
+
   surcharges.flat_map(surcharge => {
     if surcharge.is_open_to(line, date) and not surcharge.covers(line.code) {
       surcharge.codes.filter(code => line.code.is_broader_than(code))
@@ -68,4 +151,16 @@ pub fn longer_codes(surcharges: [Surcharge], line: Line, date: Date) -> List<Cod
       []
     }
   })
+}
+
+// Once a code is settled, more digits leave the same surcharges due.
+pub proof fn more_digits_keep_what_is_due(
+  surcharges: [Surcharge],
+  short: Line,
+  full: Line,
+  date: Date,
+) {
+  require is_settled(surcharges, short, date)
+  require full.code.digits.starts_with(short.code.digits), full.origin == short.origin
+  claim due_on(surcharges, full, date) == due_on(surcharges, short, date)
 }

@@ -25,6 +25,7 @@ pub type Tariff {
 }
   claim entries.has_one_a_day(@entries)
   claim exchange.has_one_a_day(@exchange_rates)
+  claim surcharges.has_one_a_day(@surcharges)
   claim every exemption in @exemptions { exemption.has_conditions() }
   claim every preference in @preferences { preference.terms().has_conditions() }
 
@@ -76,6 +77,7 @@ fn accept(take draft: Draft) -> Tariff fails Ambiguity {
   claim succeeds
     == (entries.has_one_a_day(draft.entries)
       and exchange.has_one_a_day(draft.exchange_rates)
+      and surcharges.has_one_a_day(draft.surcharges)
       and draft.exemptions.all(exemption => exemption.has_conditions())
       and draft.preferences.all(preference => preference.terms().has_conditions()))
 

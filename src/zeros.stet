@@ -11,15 +11,21 @@ spec fn is_filled_out(long: Code, short: Code) -> Bool {
     and every at in short.digits.size..long.digits.size { long.digits[at] == '0' }
 }
 
-// Whether an entry or an exemption that's in force has exactly this code.
+spec fn lists(terms: Exemption, code: Code, date: Date) -> Bool {
+  terms.codes is some(codes)
+    and codes.has(code)
+    and period.is_within(date, terms.from, terms.through)
+}
+
+// Whether anything in the tariff that's in force has exactly this code.
 spec fn is_listed(code: Code, tariff: Tariff, date: Date) -> Bool {
   (any entry in tariff.entries {
     entry.code == code and period.is_within(date, entry.from, entry.through)
   })
-    or any exemption in tariff.exemptions {
-      exemption.codes is some(codes)
-        and codes.has(code)
-        and period.is_within(date, exemption.from, exemption.through)
+    or (any exemption in tariff.exemptions { lists(exemption, code, date) })
+    or (any preference in tariff.preferences { lists(preference.terms(), code, date) })
+    or any surcharge in tariff.surcharges {
+      surcharge.codes.has(code) and period.is_within(date, surcharge.from, surcharge.through)
     }
 }
 
@@ -76,7 +82,7 @@ pub fn trim(sent: Code, tariff: Tariff, date: Date) -> Code {
   code
 }
 
-// Padding brings goods under no entry or exemption that they weren't under already.
+// Padding brings goods under nothing in the tariff that they weren't under already.
 pub proof fn padding_meets_no_listing(long: Code, short: Code, tariff: Tariff, date: Date) {
   require is_only_padding(long, short, tariff, date)
   claim every entry in tariff.entries {
@@ -89,6 +95,19 @@ pub proof fn padding_meets_no_listing(long: Code, short: Code, tariff: Tariff, d
     if period.is_within(date, exemption.from, exemption.through)
         and exemption.codes is some(codes) {
       every code in codes { code.covers(long) == code.covers(short) }
+    }
+  }
+
+  claim every preference in tariff.preferences {
+    terms = preference.terms()
+    if period.is_within(date, terms.from, terms.through) and terms.codes is some(codes) {
+      every code in codes { code.covers(long) == code.covers(short) }
+    }
+  }
+
+  claim every surcharge in tariff.surcharges {
+    if period.is_within(date, surcharge.from, surcharge.through) {
+      every code in surcharge.codes { code.covers(long) == code.covers(short) }
     }
   }
 }
