@@ -59,6 +59,10 @@ pub spec fn is_lowest(
   consignment: Consignment,
   measures: Measures,
 ) -> Bool {
+  claim if result {
+    not costs_at_least(fils + 1, preferences, entry, line, consignment, measures)
+  }
+
   costs_at_least(fils, preferences, entry, line, consignment, measures)
     and if used is some(named) {
       fils == entries.duty_at(named.rate, entry, measures)
@@ -184,4 +188,20 @@ pub fn longer_codes(preferences: [Preference], line: Line, consignment: Consignm
       []
     }
   })
+}
+
+// Once a code is settled, more digits leave the same lowest duty.
+pub proof fn more_digits_keep_the_lowest(
+  preferences: [Preference],
+  entry: Entry,
+  short: Line,
+  full: Code,
+  consignment: Consignment,
+  measures: Measures,
+) {
+  require is_settled(preferences, short, consignment), full.digits.starts_with(short.code.digits)
+  claim every fils: Int {
+    costs_at_least(fils, preferences, entry, Line { ..short, code: full }, consignment, measures)
+      == costs_at_least(fils, preferences, entry, short, consignment, measures)
+  }
 }

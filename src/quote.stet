@@ -212,6 +212,125 @@ pub proof fn zeros_gain_no_quote(
   zeros.padding_is_all_trimmed(padded, line.code, tariff, consignment.date)
 }
 
+// The harm of a preference: the clerk would have paid less if the desk had never entered any.
+pub proof fn preferences_raise_no_duty(
+  tariff: Tariff,
+  plain: Tariff,
+  consignment: Consignment,
+  line: Line,
+  customs_value: Valuation,
+) {
+  require plain.entries == tariff.entries, plain.exemptions == tariff.exemptions
+  require plain.surcharges == tariff.surcharges, plain.preferences.is_empty()
+  claim if quote_line(tariff, consignment, line, customs_value) returns preferred
+      and quote_line(plain, consignment, line, customs_value) returns ordinary {
+    preferred.duty <= ordinary.duty
+  }
+
+  if quote_line(tariff, consignment, line, customs_value) returns preferred
+      and quote_line(plain, consignment, line, customs_value) returns ordinary {
+    entries.the_entry_is_unique(
+      tariff.entries, line.code, consignment.date, preferred.entry, ordinary.entry,
+    )
+    prove (preferred.exemption is none) == (ordinary.exemption is none)
+  }
+}
+
+// The harm of a surcharge: it's dodged by an exemption or a preference, or it's charged twice.
+pub proof fn each_surcharge_is_paid_once(
+  tariff: Tariff,
+  consignment: Consignment,
+  line: Line,
+  customs_value: Valuation,
+) {
+  claim if quote_line(tariff, consignment, line, customs_value) returns quoted {
+    (every surcharge in tariff.surcharges {
+      if surcharges.applies(surcharge, line.code, line, consignment.date) {
+        any paid in quoted.surcharges {
+          paid.name == surcharge.name and paid.rate == surcharge.rate
+        }
+      }
+    })
+      and (every j, paid in quoted.surcharges {
+        every i in 0..j { quoted.surcharges[i].name != paid.name }
+      })
+      and quoted.duty.units >= quoted.surcharges.sum(paid => paid.amount.units)
+  }
+
+  surcharges.no_name_is_due_twice(tariff.surcharges, line, consignment.date)
+}
+
+// The harm of a guess: the clerk learns the full code, and is quoted another duty for it.
+pub proof fn more_digits_keep_the_duty(
+  tariff: Tariff,
+  consignment: Consignment,
+  line: Line,
+  customs_value: Valuation,
+  full: Code,
+) {
+  require full.digits.starts_with(line.code.digits)
+  claim if quote_line(tariff, consignment, line, customs_value) returns short
+      and quote_line(tariff, consignment, Line { ..line, code: full }, customs_value) returns long {
+    long.duty == short.duty
+  }
+
+  detailed = Line { ..line, code: full }
+  if quote_line(tariff, consignment, line, customs_value) returns short
+      and quote_line(tariff, consignment, detailed, customs_value) returns long {
+    surcharges.more_digits_keep_what_is_due(tariff.surcharges, line, detailed, consignment.date)
+    prove long.entry.rate == short.entry.rate and long.entry.minimum == short.entry.minimum by {
+      if entries.is_most_specific(long.entry, tariff.entries, line.code, consignment.date) {
+        entries.the_entry_is_unique(
+          tariff.entries, line.code, consignment.date, long.entry, short.entry,
+        )
+      }
+    }
+
+    prove (long.exemption is none) == (short.exemption is none)
+    if short.exemption is none {
+      measures = Measures {
+        customs_value: customs_value.total,
+        kg: line.kg,
+        quantity: line.quantity,
+      }
+
+      preferences.more_digits_keep_the_lowest(
+        tariff.preferences, short.entry, line, full, consignment, measures,
+      )
+      added = surcharges.total_in_fils(
+        surcharges.due_on(tariff.surcharges, line, consignment.date),
+        measures,
+      )
+      prove preferences.costs_at_least(
+        long.duty.units - added,
+        tariff.preferences,
+        long.entry,
+        detailed,
+        consignment,
+        measures,
+      )
+      prove preferences.costs_at_least(
+        long.duty.units - added,
+        tariff.preferences,
+        short.entry,
+        line,
+        consignment,
+        measures,
+      )
+      prove long.duty <= short.duty
+      prove preferences.costs_at_least(
+        short.duty.units - added,
+        tariff.preferences,
+        long.entry,
+        detailed,
+        consignment,
+        measures,
+      )
+      prove long.duty >= short.duty
+    }
+  }
+}
+
 spec fn valuations_in(quoted: Quote) -> [Valuation] { quoted.lines.map(line => line.customs_value) }
 
 // Whether the problems name just the lines that can't be quoted, each for a true reason.

@@ -164,3 +164,10 @@ pub proof fn more_digits_keep_what_is_due(
   require full.code.digits.starts_with(short.code.digits), full.origin == short.origin
   claim due_on(surcharges, full, date) == due_on(surcharges, short, date)
 }
+
+pub proof fn no_name_is_due_twice(surcharges: [Surcharge], line: Line, date: Date) {
+  require has_one_a_day(surcharges)
+  claim every j, surcharge in due_on(surcharges, line, date) {
+    every i in 0..j { due_on(surcharges, line, date)[i].name != surcharge.name }
+  }
+}
