@@ -14,6 +14,28 @@ const max_datagram_size = 65_507
 // The codes are spread over 97 chapters.
 fn code_at(index: Int) -> Text { "{(index % 97 + 1).zero_pad(2)}{index.zero_pad(10)}" }
 
+// India's goods are at 2% under a preference that lists every code, and each has a surcharge of 1%.
+// Turkey's have twenty surcharges.
+fn origin_lists() -> Text {
+  codes = List.filled_by(code_count, index => json.quote(code_at(index)))
+  var surcharges = List<Text>()
+  for index, code in codes {
+    surcharges.push(by_origin("dumping-{index}", "IN", [code], 1))
+  }
+
+  chapters = List.filled_by(97, index => json.quote((index + 1).zero_pad(2)))
+  for index in 0..20 {
+    surcharges.push(by_origin("safeguard-{index}", "TR", chapters, 1))
+  }
+
+  "\"preferences\":[{by_origin("india", "IN", codes, 2)}],\"surcharges\":[{surcharges.join(",")}]"
+}
+
+fn by_origin(name: Str, origin: Str, codes: [Text], percent: Int) -> Text {
+  head = "\"name\":\"{name}\",\"from\":\"2020-01-01\",\"origins\":[\"{origin}\"]"
+  "\{{head},\"codes\":[{codes.join(",")}],\"rate\":\{\"percent\":{percent}}}"
+}
+
 // Each code has three past rates, and is now at 5%.
 fn large_tariff() -> Text {
   var entries = List<Text>()
@@ -27,7 +49,7 @@ fn large_tariff() -> Text {
     entries.push("{head},\"from\":\"2027-01-01\",\"rate\":\{\"percent\":5}}")
   }
 
-  "\{\"entries\":[{entries.join(",")}]}"
+  "\{\"entries\":[{entries.join(",")}],{origin_lists()}}"
 }
 
 // A hundred lines of 999 dirhams, with a dirham of freight on each.
@@ -65,6 +87,15 @@ fn main() {
         panic("wrong quote")
       }
     })
+  }
+
+  from_china = largest_request("origin", i => code_at(i * 149))
+  if not ask(port, from_china.replace("CN", "IN")).contains(`"id":"origin","duty":3000.00,`) {
+    panic("wrong quote with a preference and a surcharge")
+  }
+
+  if not ask(port, from_china.replace("CN", "TR")).contains(`"problems":[{"problem":"too_long"}]`) {
+    panic("a quote with 2,000 surcharges wasn't too long")
   }
 
   for chapter in ["01", "020000000000"] {
