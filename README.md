@@ -1,6 +1,6 @@
 # Customs Duty Quote
 
-A UDP server that estimates the duty on goods leaving a Dubai free zone. It converts a request's amounts to dirhams, spreads freight and insurance over its lines, and charges each line by the most specific entry in the desk's tariff on the given date.
+A UDP server that estimates the duty on goods leaving a Dubai free zone. It converts a request's amounts to dirhams, spreads freight and insurance over its lines, and charges each line by the most specific entry in the desk's tariff on the given date. A line's origin can bring an exemption, a preference's lower rate, or surcharges.
 
 ## Running it
     stet build
@@ -31,7 +31,7 @@ A request is one JSON object in one datagram, as in examples/request.json. If no
 | Field | Holds |
 |-|-|
 | `id`? | Up to 64 bytes, which the reply repeats |
-| `date` | The day whose rates and exemptions apply |
+| `date` | The day whose rates, exemptions, preferences and surcharges apply |
 | `freight`, `insurance`? | An `amount` and its `currency` |
 | `freight_by`? | `"weight"`, the default, or `"value"` |
 | `lines` | 1 to 100 lines, with the fields below |
@@ -42,7 +42,7 @@ A request is one JSON object in one datagram, as in examples/request.json. If no
 | `documents`? | Each has a `kind`, and is valid `from`? one day `through`? another |
 
 ### Zeros at the end of a code
-Invoice systems fill a short code out with zeros, so the server takes `00` pairs off the end of a line's code, one at a time. It stops as soon as what's left has only two digits, doesn't end in `00`, or is exactly a code that's listed by an entry or an exemption in force on the request's date. An exemption's other conditions don't matter for this. The line is then answered as if it had been sent with what's left, except that a quoted line's `code` has all the digits that were sent. So with the sample tariff, `2200.00` is asked about, just as `22` is.
+Invoice systems fill a short code out with zeros, so the server takes `00` pairs off the end of a line's code, one at a time. It stops as soon as what's left has only two digits, doesn't end in `00`, or is exactly a code that's listed by an entry, an exemption, a preference or a surcharge in force on the request's date. Their other conditions don't matter for this. The line is then answered as if it had been sent with what's left, except that a quoted line's `code` has all the digits that were sent. So with the sample tariff, `2200.00` is asked about, just as `22` is.
 
 Digits alone can't tell padding from a real code such as `2203.00`. **If a real code ends in `00` and the tariff charges differently for its neighbours, it needs an entry of its own to be quoted.** Codes in the tariff are taken as written.
 
@@ -51,7 +51,7 @@ Amounts are in dirhams. The `status` is one of these:
 
 | Status | With |
 |-|-|
-| `quoted` | The totals, and each line's `duty`, `customs_value` and `entry`. Its `basis` is `rate`, `minimum` or `exemption`, and `exemption` names the one that applied |
+| `quoted` | The totals, and each line's `duty`, `customs_value` and `entry`. Its `basis` is `rate`, `minimum`, `preference` or `exemption`, and `exemption` names the one that applied. It may also have a `preference` and `surcharges`, as below |
 | `not_quoted` | `problems`, each with its `problem` and, unless it's about the whole request, its `line`, counted from 1 |
 | `bad_request` | A `message` that says what's wrong and where |
 | `needs_padding` | `pad_to`. Add spaces to the end of the request until it has that many bytes, and send it again. That gets its real reply |
@@ -60,26 +60,51 @@ A sender's address can be forged, so a reply is never more than three times the 
 
 | Problem | Means |
 |-|-|
-| `code_too_short` | More digits could change the duty. `longer_codes` has up to 20 codes that make it uncertain, and `more` counts the rest. They're the entries' codes, or the exemptions' if the entries agree. Send the goods' own full code, whether or not it's one of those. Adding zeros helps only if the tariff lists the code with them |
+| `code_too_short` | More digits could change the duty. `longer_codes` has up to 20 codes that make it uncertain, and `more` counts the rest. They're the entries' codes, or the exemptions' if the entries agree, or else the preferences' and the surcharges' together. Send the goods' own full code, whether or not it's one of those. Adding zeros helps only if the tariff lists the code with them |
 | `no_entry` | The tariff has nothing for this code on this date |
-| `needs_quantity` | The entry needs a quantity in this `unit` |
+| `needs_quantity` | The entry, a preference that's met or a surcharge needs a quantity in this `unit` |
 | `no_exchange_rate` | The tariff has no rate for this `currency` on this date |
 | `no_value` | The goods are worth nothing, to the nearest fils |
-| `too_large` | An amount, a charge or the consignment's value is over 100 billion dirhams |
+| `too_large` | An amount, a charge, a line's duty or the consignment's value is over 100 billion dirhams |
+| `too_long` | The quote wouldn't fit in a datagram, even without descriptions. It has no `line` |
 
 ## The tariff
-It's a JSON file with three lists, as in examples/tariff.json. Every item is in force `from` one day `through`? another, both included. The server won't start if a field is misspelled, or if a code or a currency has two items on one day.
+It's a JSON file with five lists, of which examples/tariff.json has the first three. Every item is in force `from` one day `through`? another, both included. The server won't start if a field is misspelled, or if a code has two entries on one day, a currency two rates, or a name two surcharges.
 
 - `entries` have a `code`, a `description`?, a `rate` and a `minimum`?. Each of those two is one of `{"percent":5}`, `{"per_kg":0.25}`, `{"per_unit":{"unit":"stick","dirhams":0.1}}` and `{"per_line":25}`. A percentage is of the line's customs value, which includes its freight and insurance.
 - `exchange_rates`? have a `currency`, and the `dirhams` that one unit of it buys.
 - `exemptions`? have a `name` and at least one condition. The goods have to come under one of the `codes`?, come from one of the `origins`?, and have all of the `documents`?, valid on the date. The whole request's customs value can't be over `max_consignment_value`?. Leave out a condition or an end date that doesn't apply, since a null or an empty list in an exemption is refused.
+- `preferences`? are written like exemptions, with the same conditions and refusals, and also have a `rate` in one of an entry's four forms.
+- `surcharges`? have a `name`, `codes`, `origins` and a `rate`, and no other conditions. A null or an empty list in one is refused.
 
-Units, kinds of document and exemptions are named by up to 32 small letters, digits, hyphens and underscores.
+Units, kinds of document, exemptions, preferences and surcharges are named by up to 32 small letters, digits, hyphens and underscores.
+
+### Preferences and surcharges
+A preference is a reduced rate, such as a trade agreement's. A surcharge is an extra duty, such as one against dumping.
+
+    {"entries": [{"code": "69", "from": "2020-01-01", "rate": {"percent": 5}}],
+     "preferences": [
+       {"name": "india", "from": "2020-01-01", "codes": ["69", "72"], "origins": ["IN"],
+        "documents": ["origin-certificate"], "rate": {"percent": 2}}],
+     "surcharges": [
+       {"name": "tiles", "from": "2020-01-01", "codes": ["6907"], "origins": ["CN", "IN"],
+        "rate": {"percent": 23.5}}]}
+
+With that tariff, 10,000 dirhams of `6907.22` from India, with the certificate, are quoted:
+
+    {"code":"690722","duty":2550.00,"basis":"preference",
+     "preference":{"name":"india","rate":{"percent":2.0000}},
+     "surcharges":[{"name":"tiles","rate":{"percent":23.5000},"amount":2350.00}],…}
+
+- A line that isn't exempt pays the lowest of its ordinary duty and its duty under each preference that it meets. The entry's minimum still applies. If a preference is used, the line has `preference`, and its `basis` is `minimum` if that's more than the preference's charge, and otherwise `preference`.
+- Then every surcharge that covers the line's code and lists its origin is added, even if the line is exempt. They're in `surcharges`, in the tariff's order, which is left out if there are none. The line's `duty` includes them, but its `basis` describes the duty before them.
+- A code gets `code_too_short` if more digits could bring the line under another surcharge or, unless it's exempt, another preference.
+- A line has one `quantity`, so **use one unit for all the charges on the same goods.** Otherwise they can't be quoted.
 
 ## What's proved and what's tested
 The proofs about quotes and refusals begin with a request and a tariff that have been read from JSON, and end before the answer is written as JSON.
 
-**Proved of every tariff in use:** no code has two entries on a day, and no currency has two rates. So goods have just one most specific entry, and money has just one worth. Dates that don't overlap are never refused as overlapping.
+**Proved of every tariff in use:** no code has two entries on a day, no currency has two rates, and no name has two surcharges. So goods have just one most specific entry, and money has just one worth. Dates that don't overlap are never refused as overlapping.
 
 **Proved of zeros at the end of a code:**
 - Just those are taken off that the rule above says.
@@ -92,13 +117,15 @@ The proofs about quotes and refusals begin with a request and a tariff that have
 - Freight is shared by the chosen basis, and insurance by value. Each share is less than a fils from its exact part, and the spare fils go to the lines that lost most by rounding down, or in a tie to the earlier.
 - Each line's entry is in force and covers its code, and no such entry has a longer code.
 - No longer code under a quoted one has an entry in force with a different rate or minimum.
-- An exempt line pays nothing, has the basis `exemption`, and names the first exemption whose conditions are all met on the date.
-- Any other line meets no exemption, and wouldn't with more digits. It pays the greater of its entry's rate and minimum, to the nearest fils. Its basis is `minimum` if that's more than the rate, and otherwise `rate`.
+- A line pays just the surcharges in force that cover its code and list its origin, each once, in the tariff's order and to the nearest fils. More digits would bring no other.
+- An exempt line pays nothing else, has the basis `exemption` and no preference, and names the first exemption whose conditions are all met on the date.
+- Any other line meets no exemption, and wouldn't with more digits. Nor would they bring another preference. Its ordinary duty is the greater of its entry's rate and minimum, to the nearest fils, and a preference that's met can replace that rate. Before surcharges it pays the lowest of those duties. In a tie the ordinary one is used, and then the earliest preference. Its basis is `minimum` if that's more than the rate that was used, and otherwise `rate` or `preference`.
+- If a line of the same customs value is also quoted with more digits, its duty is the same. If it's also quoted by the same tariff with no preferences, that duty is no lower.
 
-**Proved of every `not_quoted`:**
+**Proved of every `not_quoted` but `too_long`:**
 - It has at least one problem, and each is true of the request or of the line that it names. That includes its `currency` or `unit`.
-- Unless an amount or a currency is at fault, it names just the lines for which no duty of up to 100 billion dirhams would keep the rules above.
-- A `code_too_short` lists at least one longer code. Each has an entry in force that charges differently from the line's own, if it has one, or would make the line exempt.
+- Unless an amount or a currency is at fault, it names just the lines for which no duty of up to 100 billion dirhams would keep the rules above, or that have a charge which lacks its quantity or is too large. That includes the entry's rate and each preference that's met, unless the line is exempt.
+- A `code_too_short` lists at least one longer code. Each has an entry in force that charges differently from the line's own, if it has one, or would make the line exempt, or would bring a surcharge or a preference that the line doesn't come under yet.
 
 **Proved of the server:**
 - It sends nothing but answers. A datagram's task sends at most one, which goes to its sender.
@@ -109,8 +136,9 @@ The proofs about quotes and refusals begin with a request and a tariff that have
 **Checked on every call:** that a reply is at most three times the size of its request, and fits in a datagram. It's proved that nothing is sent without passing those checks. That no reply ever fails the second, and so goes unsent, is only tested, on the longest replies and on generated ones.
 
 **Only tested:**
-- Reading and writing JSON, including `bad_request`, reading a code's digits, and refusing an exemption with no condition, a null or an empty list.
-- Which problem is given when several are true, and that `longer_codes` and `more` leave out none of the entries' codes, or else of the exemptions'.
+- Reading and writing JSON, including `bad_request`, reading a code's digits, and refusing an exemption or a preference with no condition, or a null or an empty list in one of those or in a surcharge.
+- That a quote is `too_long` just when it wouldn't fit without descriptions, and that one with no preference or surcharge never is.
+- Which problem is given when several are true, and that `longer_codes` and `more` leave out none of the codes that they should have.
 - That every request has a reply worked out for it, that the padding which the server asks for is just enough to get it, and that it ignores its own replies and other servers' errors. It would keep answering a server that put `"lines":` or `"freight":` in all of its own.
 
-The tests compare whole replies with a plain model, on generated tariffs and requests of up to 100 lines, and run the built server with 60,000 entries and the largest requests.
+The tests compare whole replies with a plain model, on generated tariffs and requests of up to 100 lines, and run the built server with 60,000 entries, 15,000 surcharges and the largest requests.
