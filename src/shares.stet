@@ -28,19 +28,28 @@ spec fn are_rounded_fairly(shares: [Aed], cost: Aed, parts: [Int]) -> Bool {
 }
 
 pub spec fn are_fair(shares: [Aed], cost: Aed, parts: [Int]) -> Bool {
+  if parts.sum() == 0 {
+    return cost == 0 and shares.size == parts.size and every share in shares { share == 0 }
+  }
+
   are_in_proportion(shares, cost, parts) and are_rounded_fairly(shares, cost, parts)
 }
 
 // The fils that rounding leaves over go to the shares that lost the most by it. That's also what
 // `split_by_weights` does, but its claims don't say who gets them.
 pub fn spread(cost: Amount, parts: [Int]) -> List<Aed> {
-  require parts.size > 0, every part in parts { part > 0 }
+  require every part in parts { part >= 0 }
+  require cost == 0 or any part in parts { part > 0 }
   proved require parts.sum() <= Int.max_value()
   claim result.size == parts.size and result.sum(share => share.units) == cost.units
   claim every share in result { 0 <= share <= cost }
   claim are_fair(result, cost, parts)
+  claim every i, part in parts {
+    if part == 0 { result[i] == 0 }
+  }
 
   whole = parts.sum()
+  if whole == 0 { return List.filled(parts.size, Aed(0)) }
   var shares = parts.map(part => Aed.units(Int(i128(cost.units) * part / whole)))
   var losses = parts.map(part => Int(i128(cost.units) * part % whole))
   spare = cost.units - shares.sum(share => share.units)
