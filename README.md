@@ -40,6 +40,7 @@ A request is one JSON object in one datagram, as in examples/request.json. If no
 | `origin` | A country's two capital letters |
 | `quantity`? | A `count` and its `unit` |
 | `documents`? | Each has a `kind`, and is valid `from`? one day `through`? another |
+| `freight_included`? | `true` if the line's value already includes its freight, or `false`, the default. A null is refused. With `true` the line gets none of the request's `freight`, which is shared over the other lines. It still gets its share of insurance, and needs its `kg` |
 
 ### Zeros at the end of a code
 Invoice systems fill a short code out with zeros, so the server takes `00` pairs off the end of a line's code, one at a time. It stops as soon as what's left has only two digits, doesn't end in `00`, or is exactly a code that's listed by an entry, an exemption, a preference or a surcharge in force on the request's date. Their other conditions don't matter for this. The line is then answered as if it had been sent with what's left, except that a quoted line's `code` has all the digits that were sent. So with the sample tariff, `2200.00` is asked about, just as `22` is.
@@ -65,6 +66,7 @@ A sender's address can be forged, so a reply is never more than three times the 
 | `needs_quantity` | The entry, a preference that's met or a surcharge needs a quantity in this `unit` |
 | `no_exchange_rate` | The tariff has no rate for this `currency` on this date |
 | `no_value` | The goods are worth nothing, to the nearest fils |
+| `no_line_for_freight` | The freight comes to a fils or more, but every line has `"freight_included":true`. Unmark the lines that the bill is for, or send a freight of 0. It has no `line` |
 | `too_large` | An amount, a charge, a line's duty or the consignment's value is over 100 billion dirhams |
 | `too_long` | The quote wouldn't fit in a datagram, even without descriptions. It has no `line` |
 

@@ -13,6 +13,7 @@ pub type Reason =
   | needs_quantity(MissingQuantity)
   | no_exchange_rate(MissingRate)
   | no_value
+  | no_line_for_freight  // There's freight to share, but every line's price includes its own.
   | too_large
   | too_long  // The quote wouldn't fit in a datagram.
 

@@ -33,6 +33,7 @@ pub data Line is Json {
   origin: Country,
   quantity: Quantity?,
   documents: List<Document> = [],
+  freight_included: Bool = false,  // in the value, as it is in a delivered price
 }
 
 pub type Lines = List<Line> where 1 <= it.size <= max_lines

@@ -4,7 +4,7 @@ import time { Date }
 import ./exchange { ExchangeRate }
 import ./money { Aed, Amount, Money }
 import ./problem { NotQuoted, Problem, Reason }
-import ./request { Line, Request }
+import ./request { FreightBasis, Line, Request }
 import ./shares { spread }
 
 // The figures for a line, or for a whole consignment.
@@ -35,6 +35,9 @@ pub spec fn justifies(problem: Problem, request: Request, rates: [ExchangeRate])
     exchange.justifies(reason, request.freight, rates, request.date)
       or exchange.justifies(reason, request.insurance, rates, request.date)
       or (reason is :too_large and money.is_too_large(worth_in_all(request, rates)))
+      or (reason is :no_line_for_freight
+        and (exchange.worth(request.freight, rates, request.date) else 0) > 0
+        and every line in request.lines { line.freight_included })
   }
 }
 
@@ -102,13 +105,25 @@ pub spec fn is_as_billed(
     }
 }
 
-// Whether freight is shared by the basis that the request chose, and insurance by value.
+// Whether freight is shared by the basis that the request chose, over the lines whose price doesn't
+// include it, and insurance by value, over them all.
 pub spec fn is_shared_fairly(lines: [Valuation], whole: Valuation, request: Request) -> Bool {
+  if lines.size != request.lines.size { return false }
   values = lines.map(line => line.goods.units)
   weights = request.lines.map(line => line.kg.units)
-  freight_parts = if request.freight_by == :value { values } else { weights }
-  shares.are_fair(lines.map(line => Aed(line.freight)), whole.freight, freight_parts)
+  basis = if request.freight_by == :value { values } else { weights }
+  parts =
+    range_list(0, lines.size).map(i => if request.lines[i].freight_included { 0 } else { basis[i] })
+  shares.are_fair(lines.map(line => Aed(line.freight)), whole.freight, parts)
     and shares.are_fair(lines.map(line => Aed(line.insurance)), whole.insurance, values)
+}
+
+fn freight_part(line: Line, goods: Amount, basis: FreightBasis) -> Int {
+  if line.freight_included { return 0 }
+  match basis {
+    :weight => line.kg.units
+    :value => goods.units
+  }
 }
 
 // Each bill is converted once and then shared, since converting the shares could gain or lose fils.
@@ -129,14 +144,14 @@ pub fn value(request: Request, rates: [ExchangeRate]) -> Valuations fails NotQuo
   insurance = cost_of(request.insurance, request, rates)
   goods = Aed.units(values.sum(amount => amount.units))
   total = Amount.of(goods + freight + insurance) else fail refusal(:too_large)
-
-  by_value = values.map(amount => amount.units)
-  freight_shares = match request.freight_by {
-    :weight => spread(freight, request.lines.map(line => line.kg.units))
-    :value => spread(freight, by_value)
+  if freight > 0 and request.lines.all(line => line.freight_included) {
+    fail refusal(:no_line_for_freight)
   }
 
-  insurance_shares = spread(insurance, by_value)
+  freight_parts =
+    List.filled_by(values.size, i => freight_part(request.lines[i], values[i], request.freight_by))
+  freight_shares = spread(freight, freight_parts)
+  insurance_shares = spread(insurance, values.map(amount => amount.units))
   lines = List.filled_by(values.size, i => Valuation {
     goods: values[i],
     freight: freight_shares[i],
