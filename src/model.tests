@@ -61,11 +61,21 @@ fn World.values(self) -> Values {
   freight = @converted(@freight, none)
   insurance = if @insurance is some(bill) { @converted(bill, none) } else { 0 }
   parts = if @is_freight_by_value { copy goods } else { @items.map(item => Int(item.grams)) }
-  lines = List.filled_by(goods.size, i => Figures {
+  var lines = List.filled_by(goods.size, i => Figures {
     goods: goods[i],
-    freight: share(freight, parts, i),
+    freight: 0,
     insurance: share(insurance, goods, i),
   })
+
+  var payers = List<Int>()
+  for i, item in @items {
+    if item.is_delivered != true { payers.push(i) }
+  }
+
+  if payers.is_empty() and freight > 0 { fail complaint("no_line_for_freight", none) }
+  for place, payer in payers {
+    lines[payer].freight = share(freight, payers.map(i => parts[i]), place)
+  }
 
   Values { whole: Figures { goods: goods.sum(), freight, insurance }, lines }
 }
@@ -306,11 +316,20 @@ fn expect_agreement(world: World) {
   expect reply == (if quoted.size < 65_507 { quoted } else { too_long.json() }) + "\n"
 }
 
-// Each list refuses some lines, so a world is also tried without it.
+// Each list refuses some lines, so a world is also tried without it. The same goes for its marks,
+// and for freight that they leave no line for.
 fn expect_agreement_in_parts(world: World) {
   expect_agreement(world)
   expect_agreement(World { ..world, offers: [], extras: [] })
   expect_agreement(World { ..world, reliefs: [], extras: [] })
+  if world.items.all(item => item.is_delivered == true) {
+    expect_agreement(World { ..world, freight: Cash { ..world.freight, units: 0 } })
+  }
+
+  if world.items.any(item => item.is_delivered == true) {
+    items = world.items.map(item => Item { ..item, is_delivered: none })
+    expect_agreement_in_parts(World { ..world, items })
+  }
 }
 
 test "the server agrees with a plain model" (world: World) { expect_agreement_in_parts(world) }

@@ -81,6 +81,7 @@ pub data Item {
   origin: Origin,
   pack: Pack?,
   papers: List<Paper>,
+  is_delivered: Bool?,
 }
 
 pub fn Item.digits(self) -> Text { @code.digits + "00".repeat(@added_zeros) }
@@ -271,6 +272,7 @@ fn Item.json(self) -> Text {
     ("origin", quote(@origin.code)),
     ("quantity", @pack?.json()),
     ("documents", array(@papers.map(paper => paper.json()))),
+    ("freight_included", @is_delivered.map(mark => "{mark}")),
   ])
 }
 
