@@ -98,6 +98,21 @@ fn main() {
     panic("a quote with 2,000 surcharges wasn't too long")
   }
 
+  delivered =
+    from_china.replace(`"kg"`, `"freight_included":true,"kg"`).first_bytes(max_datagram_size)
+  if not ask(port, delivered).contains(`"problems":[{"problem":"no_line_for_freight"}]`) {
+    panic("freight with no line to take it wasn't refused")
+  }
+
+  (before, after) = delivered.cut_text("true")
+  all_but_first =
+    "{before}false{after else panic("no line is marked")}".first_bytes(max_datagram_size)
+  quoted = ask(port, all_but_first)
+  if quoted.count(`"goods":999.00,"freight":100.00,`) != 1
+      or quoted.count(`"freight":0.00,`) != 99 {
+    panic("the one unmarked line didn't get all of the freight")
+  }
+
   for chapter in ["01", "020000000000"] {
     asked = json.parse(ask(port, largest_request("short", _ => chapter)))
     last = asked.at("problems").item(99)
