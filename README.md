@@ -116,7 +116,9 @@ The proofs about quotes and refusals begin with a request and a tariff that have
 **Proved of every quote:**
 - The lines' freight, insurance and duty add up exactly to their totals.
 - Values, freight and insurance are the request's own, converted to the nearest fils at the rate for its date.
-- Freight is shared by the chosen basis, and insurance by value. Each share is less than a fils from its exact part, and the spare fils go to the lines that lost most by rounding down, or in a tie to the earlier.
+- Freight is shared by the chosen basis over the lines whose price doesn't include it, and insurance by value over every line. Each share is less than a fils from its exact part, and the spare fils go to the lines that lost most by rounding down, or in a tie to the earlier.
+- A line whose price includes its freight gets none, not even a spare fils.
+- If the same request is also quoted with other lines marked as `freight_included`, or none, each line's insurance is the same.
 - Each line's entry is in force and covers its code, and no such entry has a longer code.
 - No longer code under a quoted one has an entry in force with a different rate or minimum.
 - A line pays just the surcharges in force that cover its code and list its origin, each once, in the tariff's order and to the nearest fils. More digits would bring no other.
@@ -126,7 +128,7 @@ The proofs about quotes and refusals begin with a request and a tariff that have
 
 **Proved of every `not_quoted` but `too_long`:**
 - It has at least one problem, and each is true of the request or of the line that it names. That includes its `currency` or `unit`.
-- Unless an amount or a currency is at fault, it names just the lines for which no duty of up to 100 billion dirhams would keep the rules above, or that have a charge which lacks its quantity or is too large. That includes the entry's rate and each preference that's met, unless the line is exempt.
+- Unless an amount or a currency is at fault, or there's no line for the freight, it names just the lines for which no duty of up to 100 billion dirhams would keep the rules above, or that have a charge which lacks its quantity or is too large. That includes the entry's rate and each preference that's met, unless the line is exempt.
 - A `code_too_short` lists at least one longer code. Each has an entry in force that charges differently from the line's own, if it has one, or would make the line exempt, or would bring a surcharge or a preference that the line doesn't come under yet.
 
 **Proved of the server:**

@@ -4,11 +4,13 @@ import time { Date }
 import ./charge { Measures }
 import ./code { Code }
 import ./entries { Basis, Duty, Entry }
+import ./exchange
 import ./exemptions { Consignment }
 import ./money { Aed, Amount }
 import ./preferences { BaseDuty, UsedPreference }
 import ./problem { LongerCodes, NotQuoted, Problem, Reason }
-import ./request { Label, Line, Request }
+import ./request { Label, Line, Lines, Request }
+import ./shares
 import ./surcharges { PaidSurcharge }
 import ./tariff { Tariff }
 import ./valuation { Valuation, Valuations }
@@ -390,6 +392,13 @@ pub fn quote(tariff: Tariff, request: Request) -> Quote fails NotQuoted {
     }
   }
 
+  // The harm of a delivered price: duty is paid on its freight twice.
+  claim if succeeds {
+    every i, line in request.lines {
+      if line.freight_included { result.lines[i].customs_value.freight == 0 }
+    }
+  }
+
   claim if fails refused { 1 <= refused.problems.size <= request.lines.size }
   claim if fails refused {
     if valuation.value(request, tariff.exchange_rates) returns valued {
@@ -421,4 +430,42 @@ pub fn quote(tariff: Tariff, request: Request) -> Quote fails NotQuoted {
 
   if not problems.is_empty() { fail NotQuoted { problems } }
   Quote { duty: lines.sum(line => line.duty), customs_value: valued.whole, lines }
+}
+
+// The harm of a mark: it moves insurance from one line to another, along with the freight.
+pub proof fn marks_move_no_insurance(tariff: Tariff, request: Request, marked: Lines) {
+  require marked.size == request.lines.size
+  require every i, line in request.lines {
+    marked[i] == Line { ..line, freight_included: marked[i].freight_included }
+  }
+
+  claim if quote(tariff, request) returns before
+      and quote(tariff, Request { ..request, lines: marked }) returns after {
+    every i, line in before.lines {
+      after.lines[i].customs_value.insurance == line.customs_value.insurance
+    }
+  }
+
+  if quote(tariff, request) returns before
+      and quote(tariff, Request { ..request, lines: marked }) returns after {
+    rates = tariff.exchange_rates
+    was = valuations_in(before)
+    now = valuations_in(after)
+    insurance = before.customs_value.insurance
+    exchange.the_worth_is_unique(
+      request.insurance, rates, request.date, insurance, after.customs_value.insurance,
+    )
+    prove every i, line in request.lines { was[i].goods == now[i].goods } by {
+      exchange.the_worth_is_unique(line.value, rates, request.date, was[i].goods, now[i].goods)
+    }
+
+    values = was.map(line => line.goods.units)
+    prove values == now.map(line => line.goods.units)
+    shares.fair_shares_are_unique(
+      was.map(line => Aed(line.insurance)),
+      now.map(line => Aed(line.insurance)),
+      insurance,
+      values,
+    )
+  }
 }

@@ -39,7 +39,7 @@ pub spec fn are_fair(shares: [Aed], cost: Aed, parts: [Int]) -> Bool {
 // `split_by_weights` does, but its claims don't say who gets them.
 pub fn spread(cost: Amount, parts: [Int]) -> List<Aed> {
   require every part in parts { part >= 0 }
-  require cost == 0 or any part in parts { part > 0 }
+  proved require cost == 0 or parts.sum() > 0
   proved require parts.sum() <= Int.max_value()
   claim result.size == parts.size and result.sum(share => share.units) == cost.units
   claim every share in result { 0 <= share <= cost }
@@ -78,5 +78,16 @@ proof fn losses_add_up(losses: [Int], shares: [Aed], cost: Aed, parts: [Int], wh
 
   if parts.size > 0 {
     losses_add_up(losses[1..], shares[1..], cost, parts[1..], whole)
+  }
+}
+
+// There's just one fair way to share a cost.
+pub proof fn fair_shares_are_unique(a: [Aed], b: [Aed], cost: Aed, parts: [Int]) {
+  require are_fair(a, cost, parts), are_fair(b, cost, parts)
+  require a.sum(share => share.units) == b.sum(share => share.units)
+  claim a == b
+
+  prove every i in 0..a.size {
+    every j in 0..a.size { not (a[i] < b[i] and a[j] > b[j]) }
   }
 }

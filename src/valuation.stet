@@ -135,6 +135,12 @@ pub fn value(request: Request, rates: [ExchangeRate]) -> Valuations fails NotQuo
     every line in result.lines { line.goods > 0 }
   }
 
+  claim if succeeds {
+    every i, line in request.lines {
+      if line.freight_included { result.lines[i].freight == 0 }
+    }
+  }
+
   claim if fails refused {
     refused.problems is [only] and justifies(only, request, rates)
   }
