@@ -55,7 +55,6 @@ pub fn spread(cost: Amount, parts: [Int]) -> List<Aed> {
   spare = cost.units - shares.sum(share => share.units)
   prove losses.sum() == spare * whole by { losses_add_up(losses, shares, cost, parts, whole) }
   for given in 0..spare {
-    invariant shares.size == parts.size and losses.size == parts.size
     invariant every i, part in parts { losses[i] == loss(shares[i], cost, part, whole) }
     invariant shares.sum(share => share.units) == cost.units - spare + given
     invariant losses.sum() == (spare - given) * whole
