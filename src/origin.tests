@@ -191,6 +191,17 @@ test "a surcharge by quantity needs one, even on an exempt line" {
   expect desk.ask(each(goods("6907.21", "CN"), goods("6907.21", "CN", [licence]))) == needs("m2")
 }
 
+test "goods that are charged by two units can't be quoted with a quantity in either" {
+  mixed = Desk {
+    steel_rate: per("bar"),
+    surcharges: [on_china("area", per("m2")).replace("69", "72")],
+  }
+
+  line = goods("7214.20", "CN", m2: 10)
+  expect mixed.ask(line) == needs("bar")
+  expect mixed.ask(line.replace("m2", "bar")) == needs("m2")
+}
+
 test "a percentage is of the customs value, and each surcharge is rounded by itself" {
   lines = [goods("6907.22", "CN", [], 1000, 100), goods("6907.22", "IN", [certificate], 1000, 200)]
   reply = json.parse(desk.reply(lines, freight: 100))
