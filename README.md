@@ -104,45 +104,49 @@ With that tariff, 10,000 dirhams of `6907.22` from India, with the certificate, 
 - A line has one `quantity`, so **use one unit for all the charges on the same goods.** Otherwise they can't be quoted.
 
 ## What's proved and what's tested
-The proofs about quotes and refusals begin with a request and a tariff that have been read from JSON, and end before the answer is written as JSON.
+The proofs about quotes and refusals cover working out the answer. Reading the request and the tariff, and putting that answer into the reply, are only tested.
+
+The proofs also take the request and the tariff at their word. Nothing checks that a code or a country exists, so a mistyped one, such as `UK` for `GB`, can get too low a quote.
 
 **Proved of every tariff in use:** no code has two entries on a day, no currency has two rates, and no name has two surcharges. So goods have just one most specific entry, and money has just one worth. Dates that don't overlap are never refused as overlapping.
 
 **Proved of zeros at the end of a code:**
-- Just those are taken off that the rule above says.
-- Adding them never gets a quote for a line that would be refused, unless the tariff lists the code with some or all of them.
-- What's proved of a quote, below, holds both for the code that was sent and for what's left. So taking them off never changes a duty or an entry. What's proved of a problem is about what's left.
+- They're taken off exactly as "Zeros at the end of a code" says.
+- Adding them never gets a quote for a line that would be refused, unless the tariff lists the code with some or all of those zeros. Any listing in force counts, even one for another origin.
+- Taking them off never changes a quoted line's duty or entry. A refusal is about the code without them.
 
 **Proved of every quote:**
 - The lines' freight, insurance and duty add up exactly to their totals.
 - Values, freight and insurance are the request's own, converted to the nearest fils at the rate for its date.
 - Freight is shared by the chosen basis over the lines whose price doesn't include it, and insurance by value over every line. Each share is less than a fils from its exact part, and the spare fils go to the lines that lost most by rounding down, or in a tie to the earlier.
 - A line whose price includes its freight gets none, not even a spare fils.
-- If the same request is also quoted with other lines marked as `freight_included`, or none, each line's insurance is the same.
-- Each line's entry is in force and covers its code, and no such entry has a longer code.
-- No longer code under a quoted one has an entry in force with a different rate or minimum.
-- A line pays just the surcharges in force that cover its code and list its origin, each once, in the tariff's order and to the nearest fils. More digits would bring no other.
-- An exempt line pays nothing else, has the basis `exemption` and no preference, and names the first exemption whose conditions are all met on the date.
-- Any other line meets no exemption, and wouldn't with more digits. Nor would they bring another preference. Its ordinary duty is the greater of its entry's rate and minimum, to the nearest fils, and a preference that's met can replace that rate. Before surcharges it pays the lowest of those duties. In a tie the ordinary one is used, and then the earliest preference. Its basis is `minimum` if that's more than the rate that was used, and otherwise `rate` or `preference`.
-- If a line of the same customs value is also quoted with more digits, its duty is the same. If it's also quoted by the same tariff with no preferences, that duty is no lower.
+- Marking lines as `freight_included` changes no line's insurance, as long as the request is still quoted.
+- Each line's entry is the most specific one in force that covers its code.
+- A short code is never guessed. More digits would bring no different rate or minimum, and no other surcharge. Unless the line is already exempt, they'd bring no exemption and no other preference either. So if the line is still quoted with more digits, its duty is the same.
+- A line pays just the surcharges in force that cover its code and list its origin, each once, in the tariff's order and to the nearest fils.
+- A line is exempt exactly when it meets all of an exemption's conditions on the date. It then pays only its surcharges, and names the first such exemption.
+- Before surcharges, any other line pays the lowest duty under its entry's rate or a preference that it meets, to the nearest fils, but never less than the entry's minimum. In a tie the entry's rate is used, and then the earliest preference.
+- A line's `basis` and `preference` say truly what settled its duty.
+- A preference never raises a duty: the same tariff with no preferences never quotes the line for less.
 
-**Proved of every `not_quoted` but `too_long`:**
+**Proved of every `not_quoted`, except for `too_long`:**
 - It has at least one problem, and each is true of the request or of the line that it names. That includes its `currency` or `unit`.
-- Unless an amount or a currency is at fault, or there's no line for the freight, it names just the lines for which no duty of up to 100 billion dirhams would keep the rules above, or that have a charge which lacks its quantity or is too large. That includes the entry's rate and each preference that's met, unless the line is exempt.
-- A `code_too_short` lists at least one longer code. Each has an entry in force that charges differently from the line's own, if it has one, or would make the line exempt, or would bring a surcharge or a preference that the line doesn't come under yet.
+- It names every line that can't be quoted by the rules above, and no other. That includes a line with a missing quantity, or with a charge or a duty that's too large, even under a preference that it meets but wouldn't use. But a problem with the request's amounts or currencies, or `no_line_for_freight`, is reported alone.
+- A `code_too_short` lists at least one longer code. Each would bring the line an entry where it has none, a different rate or minimum, an exemption, or another preference or surcharge.
 
 **Proved of the server:**
-- It sends nothing but answers. A datagram's task sends at most one, which goes to its sender.
-- A datagram is handed on just as it arrived, and the reply that's worked out for it is sent unchanged. The library's pool carries it from the one step to the other, and that part is only tested.
-- Spaces at the end of a datagram only make room for its reply. If it gets one with them that's small enough to send without them, it gets the same one without.
+- It sends nothing but replies. Each time that it handles a datagram, it sends at most one, to that datagram's sender.
+- It takes in each datagram unchanged, and sends the reply that it works out unchanged. In between, a library passes the datagram along. That it does so once, and intact, is only tested.
+- If a padded datagram's reply is small enough to need no padding, the datagram gets the same reply without it.
 - No request makes the program's own arithmetic overflow.
 
-**Checked on every call:** that a reply is at most three times the size of its request, and fits in a datagram. It's proved that nothing is sent without passing those checks. That no reply ever fails the second, and so goes unsent, is only tested, on the longest replies and on generated ones.
+**Checked on every call:** that a reply is at most three times the size of its request, and fits in a datagram. It's proved that nothing is sent without passing those checks. That a reply never goes unsent because it's too long for a datagram is only tested.
 
 **Only tested:**
 - Reading and writing JSON, including `bad_request`, reading a code's digits, and refusing an exemption or a preference with no condition, or a null or an empty list in one of those or in a surcharge.
 - That a quote is `too_long` just when it wouldn't fit without descriptions, and that one with no preference or surcharge never is.
 - Which problem is given when several are true, and that `longer_codes` and `more` leave out none of the codes that they should have.
-- That every request has a reply worked out for it, that the padding which the server asks for is just enough to get it, and that it ignores its own replies and other servers' errors. It would keep answering a server that put `"lines":` or `"freight":` in all of its own.
+- That every request gets a reply, and that padding it as asked gets the real one.
+- That the server ignores its own replies and other servers' errors. It would keep answering a server that put `"lines":` or `"freight":` in all of its errors.
 
 The tests compare whole replies with a plain model, on generated tariffs and requests of up to 100 lines, and run the built server with 60,000 entries, 15,000 surcharges and the largest requests.
