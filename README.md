@@ -122,7 +122,7 @@ The proofs also take the request and the tariff at their word. Nothing checks th
 - A line whose price includes its freight gets none, not even a spare fils.
 - Marking lines as `freight_included` changes no line's insurance, as long as the request is still quoted.
 - Each line's entry is the most specific one in force that covers its code.
-- A short code is never guessed. More digits would bring no different rate or minimum, and no other surcharge. Unless the line is already exempt, they'd bring no exemption and no other preference either. So if the line is still quoted with more digits, its duty is the same.
+- A short code is never guessed, though zeros that the tariff lists count as real digits. More digits would bring no different rate or minimum, and no other surcharge. Unless the line is already exempt, they'd bring no exemption and no other preference either. So if the line is still quoted with more digits, its duty is the same.
 - A line pays just the surcharges in force that cover its code and list its origin, each once, in the tariff's order and to the nearest fils.
 - A line is exempt exactly when it meets all of an exemption's conditions on the date. It then pays only its surcharges, and names the first such exemption.
 - Before surcharges, any other line pays the lowest duty under its entry's rate or a preference that it meets, to the nearest fils, but never less than the entry's minimum. In a tie the entry's rate is used, and then the earliest preference.
