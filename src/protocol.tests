@@ -1,7 +1,7 @@
 import ./charge
 import ./entries
 import ./money
-import ./samples
+import ./samples { ask_about }
 import ./surcharges
 import ./valuation
 
@@ -280,22 +280,6 @@ test "README's example is charged by a rate, a minimum and an exemption" {
   expect charged == ["208.60 rate", "1000.00 minimum", "0.00 exemption"]
   expect reply.at("lines").item(2).at("exemption").text() == "gcc-origin"
   expect reply.at("duty").json() == "1208.60"
-}
-
-// Asks about 10,000 dirhams of goods. Returns the line's code, duty, entry and any exemption, or
-// else its problem.
-fn ask_about(tariff_file: [u8], code: Str, origin: Str = "GB", date: Str = "2027-01-07") -> Text {
-  sent = """
-    \{"date":"{date}","freight":\{"amount":0,"currency":"AED"},"lines":[
-     \{"code":"{code}","value":\{"amount":10000,"currency":"AED"},"kg":100,"origin":"{origin}"}]}
-    """
-  reply = json.parse(answer(tariff.parse(tariff_file), sent))
-  if reply.at("status").text() != "quoted" { return reply.at("problems").json() }
-  line = reply.at("lines").item(0)
-  entry = line.at("entry").at("code").text()
-  quoted = "{line.at("code").text()} pays {line.at("duty").json()} under {entry}"
-  if line.at("basis").text() != "exemption" { return quoted }
-  "{quoted}, exempt as {line.at("exemption").text()}"
 }
 
 fn asks_for(longer_code: Str) -> Text {

@@ -1,8 +1,4 @@
-// Returns what the operator is told about a tariff, or "ok".
-fn verdict(source: Str) -> Text {
-  _ = parse(source) catch e { return "{e}" }
-  "ok"
-}
+import ./samples { verdict }
 
 fn with_entries(entries: [Str]) -> Text { verdict(`{"entries":[` + entries.join(",") + "]}") }
 
