@@ -38,3 +38,26 @@ pub fn ask_about(
   if line.at("basis").text() != "exemption" { return quoted }
   "{quoted}, exempt as {line.at("exemption").text()}"
 }
+
+// Chapters 69 and 72 are at 5%.
+pub fn tariff_with(
+  entries: [Str] = [],
+  exemptions: [Str] = [],
+  preferences: [Str] = [],
+  surcharges: [Str] = [],
+) -> Text {
+  var all_entries: List<Str> = [
+    `{"code":"69","from":"2020-01-01","rate":{"percent":5}}`,
+    `{"code":"72","from":"2020-01-01","rate":{"percent":5}}`,
+  ]
+  all_entries.extend(entries)
+  """
+    \{"entries":[{all_entries.join(",")}],"exemptions":[{exemptions.join(",")}],
+     "preferences":[{preferences.join(",")}],"surcharges":[{surcharges.join(",")}]}
+    """
+}
+
+// Gives an item of a tariff a last day.
+pub fn ending(item: Str, last_day: Str) -> Text {
+  item.replace(`"from"`, "\"through\":\"{last_day}\",\"from\"")
+}
