@@ -1,4 +1,6 @@
+import json { quote }
 import ./samples { ask_about, ending, tariff_with, verdict }
+import ./worlds { Day, Origin, Span, names_if_any, object }
 
 const india =
   `{"name":"india","from":"2020-01-01","codes":["69"],"origins":["IN"],"rate":{"percent":2}}`
@@ -40,4 +42,85 @@ test "one name may have rates for different goods or origins, and an exemption t
   expect ask_about(desk, "7214", "IN") == "7214 pays 300.00 under 72"
   expect ask_about(desk, "6907", "IN") == "6907 pays 0.00 under 69, exempt as asia"
   expect ask_about(desk, "6910", "LK") == "6910 pays 100.00 under 69"
+}
+
+table Goods        | digits: Str {
+  chapter          | "69"
+  heading          | "6907"
+  other_heading    | "6910"
+  subheading       | "690721"
+  other_subheading | "690722"
+  longest          | "690721101112"
+  other_longest    | "690721101113"
+  other_chapter    | "72"
+}
+
+type FewGoods = List<Goods> where it.size <= 3
+type FewOrigins = List<Origin> where it.size <= 2
+
+// A preference or an exemption. An empty list is a condition that's left out.
+data Grant { is_gulf: Bool, span: Span, codes: FewGoods, origins: FewOrigins }
+
+fn Grant.name(self) -> Text {
+  if @is_gulf { "gulf" } else { "asia" }
+}
+
+fn Grant.reaches(self, goods: Goods, origin: Origin, day: Day) -> Bool {
+  @span.has(day)
+    and (@codes.is_empty() or @codes.any(code => goods.digits.starts_with(code.digits)))
+    and (@origins.is_empty() or @origins.has(origin))
+}
+
+// Each has a document, a ceiling and any rate of its own, since those don't keep two apart.
+fn Grant.json(self, place: Int, has_rate: Bool) -> Text {
+  object([
+    ("name", quote(@name())),
+    ("from", worlds.date(@span.first else 1)),
+    ("through", @span.last.map(worlds.date)),
+    ("codes", names_if_any(@codes.map(code => code.digits))),
+    ("origins", names_if_any(@origins.map(origin => origin.code))),
+    ("documents", names_if_any(["permit-{place}"])),
+    ("max_consignment_value", "{place}"),
+    ("rate", if has_rate { object([("percent", "{place}")]) } else { none }),
+  ])
+}
+
+// Tries all goods from every origin on every day, and returns each refusal that would be true.
+fn true_refusals(grants: [Grant], list: Str) -> List<Text> {
+  var refusals = List<Text>()
+  for name, named in grants.group_by(grant => grant.name()) {
+    for day in 1..=3 {
+      is_doubled = Goods.all.any(goods => {
+        Origin.all.any(origin => named.count(grant => grant.reaches(goods, origin, day)) > 1)
+      })
+
+      if is_doubled {
+        refusals.push(
+          "two {list} named {name} cover the same goods from one origin on 2027-01-0{day}"
+        )
+      }
+    }
+  }
+
+  refusals
+}
+
+// The desk adds one at a time, and takes back any that's refused, so its tariff gets crowded.
+test "a tariff is refused just when some goods come under one name twice on a day" (
+  offered: [Grant; 12],
+) {
+  list = each("exemptions", "preferences")
+  var grants = List<Grant>()
+  for grant in offered {
+    grants.push(grant)
+    items = List.filled_by(grants.size, i => grants[i].json(i, has_rate: list == "preferences"))
+    told = verdict(object([("entries", "[]"), (list, worlds.array(items))]))
+    refusals = true_refusals(grants, list)
+    if refusals.is_empty() {
+      expect told == "ok"
+    } else {
+      expect refusals.has(told)
+      _ = grants.pop()
+    }
+  }
 }

@@ -5,6 +5,7 @@ import ./exchange { ExchangeRate }
 import ./exemptions { Exemption }
 import ./period { Term }
 import ./preferences { Preference }
+import ./renewals
 import ./surcharges { Surcharge }
 
 // A tariff as the desk wrote it, before it's checked.
@@ -26,6 +27,8 @@ pub type Tariff {
   claim entries.has_one_a_day(@entries)
   claim exchange.has_one_a_day(@exchange_rates)
   claim surcharges.has_one_a_day(@surcharges)
+  claim renewals.has_one_a_day(@exemptions)
+  claim renewals.has_one_a_day(@preferences.map(preference => preference.terms()))
   claim every exemption in @exemptions { exemption.has_conditions() }
   claim every preference in @preferences { preference.terms().has_conditions() }
 

@@ -178,11 +178,11 @@ pub fn object(members: [(Str, Text?)]) -> Text {
 
 pub fn array(items: [Text]) -> Text { "[{items.join(",")}]" }
 
-fn names_if_any(names: [Str]) -> Text? {
+pub fn names_if_any(names: [Str]) -> Text? {
   if names.is_empty() { none } else { array(names.map(name => quote(name))) }
 }
 
-fn date(day: Day) -> Text { quote("2027-01-0{day}") }
+pub fn date(day: Day) -> Text { quote("2027-01-0{day}") }
 
 pub fn Rule.json(self) -> Text {
   object([
