@@ -81,6 +81,8 @@ It's a JSON file with five lists, of which examples/tariff.json has the first th
 
 Units, kinds of document, exemptions, preferences and surcharges are named by up to 32 small letters, digits, hyphens and underscores.
 
+**To renew a preference or an exemption, end the old one first.** The server won't start if two preferences, or two exemptions, have the same name, share a day, and cover some of the same goods from the same origin. A code covers the longer codes under it, and leaving out `codes` or `origins` covers all. Documents, ceilings and rates don't matter. One name may have many rates for different goods or origins.
+
 ### Preferences and surcharges
 A preference is a reduced rate, such as a trade agreement's. A surcharge is an extra duty, such as one against dumping.
 

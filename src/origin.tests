@@ -149,7 +149,11 @@ test "the first charge that can't be worked out is the problem, though a prefere
   var charges = Desk {
     steel_rate: per("bar"),
     steel_minimum: per("coil"),
-    preferences: [india, india_at(ruinous), india_at(per("sheet"))],
+    preferences: [
+      india,
+      india_at(ruinous).replace("india", "ruin"),
+      india_at(per("sheet")).replace("india", "sheets"),
+    ],
   }
 
   expect charges.ask(line) == needs("bar")

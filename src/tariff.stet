@@ -37,6 +37,8 @@ pub type Ambiguity =
   | two_entries(Term)
   | two_exchange_rates(Term)
   | two_surcharges(Term)
+  | two_exemptions(Term)
+  | two_preferences(Term)
   | no_conditions(Text)
   | unconditional_preference(Text)
 
@@ -46,6 +48,10 @@ pub Ambiguity is Shown {
       :two_entries(term) => "code {term.name} has two entries on {term.from}"
       :two_exchange_rates(term) => "{term.name} has two exchange rates on {term.from}"
       :two_surcharges(term) => "two surcharges named {term.name} are in force on {term.from}"
+      :two_exemptions(term) =>
+        "two exemptions named {term.name} cover the same goods from one origin on {term.from}"
+      :two_preferences(term) =>
+        "two preferences named {term.name} cover the same goods from one origin on {term.from}"
       :no_conditions(name) => "the exemption {name} has no conditions, so nothing would pay duty"
       :unconditional_preference(name) => "the preference {name} has no conditions"
     }
@@ -72,8 +78,14 @@ fn Draft.ambiguity(self) -> Ambiguity? {
     return :no_conditions(unconditional.name)
   }
 
-  unconditional = try @preferences.first_where(listed => not listed.terms().has_conditions())
-  :unconditional_preference(unconditional.terms().name)
+  preference_terms = @preferences.map(preference => preference.terms())
+  if preference_terms.first_where(terms => not terms.has_conditions()) is some(unconditional) {
+    return :unconditional_preference(unconditional.name)
+  }
+
+  exemption_terms: List<read Exemption> = @exemptions.map(exemption => exemption)
+  if renewals.find_overlap(exemption_terms) is some(term) { return :two_exemptions(term) }
+  :two_preferences(try renewals.find_overlap(preference_terms))
 }
 
 fn accept(take draft: Draft) -> Tariff fails Ambiguity {
@@ -81,6 +93,8 @@ fn accept(take draft: Draft) -> Tariff fails Ambiguity {
     == (entries.has_one_a_day(draft.entries)
       and exchange.has_one_a_day(draft.exchange_rates)
       and surcharges.has_one_a_day(draft.surcharges)
+      and renewals.has_one_a_day(draft.exemptions)
+      and renewals.has_one_a_day(draft.preferences.map(preference => preference.terms()))
       and draft.exemptions.all(exemption => exemption.has_conditions())
       and draft.preferences.all(preference => preference.terms().has_conditions()))
 

@@ -15,7 +15,8 @@ const max_datagram_size = 65_507
 fn code_at(index: Int) -> Text { "{(index % 97 + 1).zero_pad(2)}{index.zero_pad(10)}" }
 
 // India's goods are at 2% under a preference that lists every code, and each has a surcharge of 1%.
-// Turkey's have twenty surcharges.
+// Turkey's have twenty surcharges. Sri Lanka has 60,000 preferences of one name, each on its own
+// code, and that name also covers all of Nepal's goods.
 fn origin_lists() -> Text {
   codes = List.filled_by(code_count, index => json.quote(code_at(index)))
   var surcharges = List<Text>()
@@ -28,7 +29,10 @@ fn origin_lists() -> Text {
     surcharges.push(by_origin("safeguard-{index}", "TR", chapters, 1))
   }
 
-  "\"preferences\":[{by_origin("india", "IN", codes, 2)}],\"surcharges\":[{surcharges.join(",")}]"
+  var preferences =
+    List.filled_by(60_000, index => by_origin("asia", "LK", [json.quote(code_at(index))], 3))
+  preferences += [by_origin("asia", "NP", chapters, 4), by_origin("india", "IN", codes, 2)]
+  "\"preferences\":[{preferences.join(",")}],\"surcharges\":[{surcharges.join(",")}]"
 }
 
 fn by_origin(name: Str, origin: Str, codes: [Text], percent: Int) -> Text {
@@ -76,7 +80,9 @@ fn main() {
   command = exec.any_program(program, ["--listen", "127.0.0.1:{port}", "--tariff", "tariff.json"])
   :started(server) = exec.start(command, exec.Start { output: :pipe, error: :inherit })
     else panic("the server didn't start")
+  launched = Clock.monotonic()
   if Exec.stream(server, :output)?.next() is none { panic("the server didn't start") }
+  if Clock.monotonic() - launched > 10s { panic("the server was slow to start") }
 
   // Two of the largest datagrams fit in the smallest usual socket buffer, so neither is lost.
   for round in 0..5 {
@@ -92,6 +98,10 @@ fn main() {
   from_china = largest_request("origin", i => code_at(i * 149))
   if not ask(port, from_china.replace("CN", "IN")).contains(`"id":"origin","duty":3000.00,`) {
     panic("wrong quote with a preference and a surcharge")
+  }
+
+  if not ask(port, from_china.replace("CN", "LK")).contains(`"id":"origin","duty":3000.00,`) {
+    panic("wrong quote with many preferences of one name")
   }
 
   if not ask(port, from_china.replace("CN", "TR")).contains(`"problems":[{"problem":"too_long"}]`) {
