@@ -38,3 +38,17 @@ pub fn Code.without_last_zeros(self) -> Code? {
   digits = try @digits.strip_suffix("00")
   if digits.size >= 2 { Code { digits } } else { none }
 }
+
+// The digits up to the end of each pair, from none of them to all.
+pub fn Code.prefixes(self) -> List<Str> {
+  claim every short: Text {
+    result.has(short) == (short.size % 2 == 0 and @digits.starts_with(short))
+  }
+
+  prefixes = List.filled_by(@digits.size / 2 + 1, pairs => @digits[..2 * pairs])
+  prove every short: Text {
+    if short.size % 2 == 0 and @digits.starts_with(short) { prefixes[short.size / 2] == short }
+  }
+
+  prefixes
+}
