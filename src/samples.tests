@@ -31,7 +31,9 @@ pub fn ask_about(
      \{"code":"{code}","value":\{"amount":10000,"currency":"AED"},"kg":100,"origin":"{origin}"}]}
     """
   reply = json.parse(protocol.reply_to(tariff.parse(tariff_file), sent) else panic("no reply"))
-  if reply.at("status").text() != "quoted" { return reply.at("problems").json() }
+  status = reply.at("status").text()
+  if status == "bad_request" { return "bad_request: {reply.at("message").text()}" }
+  if status != "quoted" { return reply.at("problems").json() }
   line = reply.at("lines").item(0)
   entry = line.at("entry").at("code").text()
   quoted = "{line.at("code").text()} pays {line.at("duty").json()} under {entry}"
