@@ -37,7 +37,7 @@ A request is one JSON object in one datagram, as in examples/request.json. If no
 | `lines` | 1 to 100 lines, with the fields below |
 | `code` | An even number of digits, from 2 to 12. Dots and spaces may come between pairs of digits, as in `0803.90`, but not inside one, as in `803.9` |
 | `value`, `kg` | The whole line's value, as an `amount` and its `currency`, and its weight |
-| `origin` | A country's two capital letters |
+| `origin` | A country's two capital letters: one of the 249 codes of ISO 3166-1, or `XK` for Kosovo, as listed in src/country.stet. Any other, such as `UK` or `EU`, is refused |
 | `quantity`? | A `count` and its `unit` |
 | `documents`? | Each has a `kind`, and is valid `from`? one day `through`? another |
 | `freight_included`? | `true` if the line's value already includes its freight, or `false`, the default. A null is refused. With `true` the line gets none of the request's `freight`, which is shared over the other lines. It still gets its share of insurance, and needs its `kg` |
@@ -71,7 +71,7 @@ A sender's address can be forged, so a reply is never more than three times the 
 | `too_long` | The quote wouldn't fit in a datagram, even without descriptions. It has no `line` |
 
 ## The tariff
-It's a JSON file with five lists, of which examples/tariff.json has the first three. Every item is in force `from` one day `through`? another, both included. The server won't start if a field is misspelled, or if a code has two entries on one day, a currency two rates, or a name two surcharges.
+It's a JSON file with five lists, of which examples/tariff.json has the first three. Every item is in force `from` one day `through`? another, both included. The server won't start if a field is misspelled, if an origin isn't one that a request may have, or if a code has two entries on one day, a currency two rates, or a name two surcharges.
 
 - `entries` have a `code`, a `description`?, a `rate` and a `minimum`?. Each of those two is one of `{"percent":5}`, `{"per_kg":0.25}`, `{"per_unit":{"unit":"stick","dirhams":0.1}}` and `{"per_line":25}`. A percentage is of the line's customs value, which includes its freight and insurance.
 - `exchange_rates`? have a `currency`, and the `dirhams` that one unit of it buys.
@@ -108,7 +108,7 @@ With that tariff, 10,000 dirhams of `6907.22` from India, with the certificate, 
 ## What's proved and what's tested
 The proofs about quotes and refusals cover working out the answer. Reading the request and the tariff, and putting that answer into the reply, are only tested.
 
-The proofs also take the request and the tariff at their word. Nothing checks that a code or a country exists, so a mistyped one, such as `UK` for `GB`, can get too low a quote.
+The proofs also take the request and the tariff at their word. Nothing checks that a code exists, so a mistyped one can get too low a quote.
 
 **Proved of every tariff in use:** no code has two entries on a day, no currency has two rates, and no name has two surcharges. So goods have just one most specific entry, and money has just one worth. Dates that don't overlap are never refused as overlapping.
 
@@ -146,6 +146,7 @@ The proofs also take the request and the tariff at their word. Nothing checks th
 
 **Only tested:**
 - Reading and writing JSON, including `bad_request`, reading a code's digits, and refusing an exemption or a preference with no condition, or a null or an empty list in one of those or in a surcharge.
+- That a request and a tariff may have just the 250 origins. Each origin is checked as it's read, and a test tries every pair of letters.
 - That a quote is `too_long` just when it wouldn't fit without descriptions, and that one with no preference or surcharge never is.
 - Which problem is given when several are true, and that `longer_codes` and `more` leave out none of the codes that they should have.
 - That every request gets a reply, and that padding it as asked gets the real one.

@@ -2,10 +2,11 @@
 import json { Json }
 import time { Date }
 import ./code { Code }
+import ./country { Country }
 import ./money { Amount }
 import ./period { Period }
 import ./problem { LongerCodes, Reason }
-import ./request { Country, Label, Line }
+import ./request { Label, Line }
 
 // An empty list could be meant as "none" or as "any", so it's refused.
 pub type Codes = List<Code> where it.size >= 1

@@ -2,9 +2,10 @@
 part proofs/renewals
 
 import time { Date }
+import ./country { Country }
 import ./exemptions { Consignment, Exemption }
 import ./period { Term }
-import ./request { Country, Line }
+import ./request { Line }
 
 spec fn is_for_goods(terms: Exemption, digits: Str) -> Bool {
   if terms.codes is some(codes) {

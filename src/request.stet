@@ -2,6 +2,7 @@
 import json { Json }
 import time { Date }
 import ./code { Code }
+import ./country { Country }
 import ./money { Money, ThreePlaces }
 import ./period
 
@@ -18,9 +19,6 @@ fn is_label_byte(byte: u8) -> Bool { byte is 'a'..='z' | '0'..='9' | '-' | '_' }
 
 pub type Count = ThreePlaces where it > 0
 pub data Quantity is Json { count: Count, unit: Label }
-
-pub type Country = Text
-  where it.size == 2 and it.bytes.all(byte => byte is 'A'..='Z'), "must be two capital letters"
 
 // A certificate or a permit that the clerk holds for a line.
 pub data Document is Json { kind: Label, from: Date?, through: Date? }
