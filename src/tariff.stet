@@ -7,6 +7,7 @@ import ./period { Term }
 import ./preferences { Preference }
 import ./renewals
 import ./surcharges { Surcharge }
+import ./zeros
 
 // A tariff as the desk wrote it, before it's checked.
 data Draft is Json {
@@ -31,6 +32,11 @@ pub type Tariff {
   claim renewals.has_one_a_day(@preferences.map(preference => preference.terms()))
   claim every exemption in @exemptions { exemption.has_conditions() }
   claim every preference in @preferences { preference.terms().has_conditions() }
+  claim every exemption in @exemptions { zeros.lists_no_padding(exemption, @entries) }
+  claim every preference in @preferences { zeros.lists_no_padding(preference.terms(), @entries) }
+  claim every surcharge in @surcharges {
+    every code in surcharge.codes { zeros.has_no_padding(code, @entries) }
+  }
 
 // Something in the tariff that could be read in two ways.
 pub type Ambiguity =
