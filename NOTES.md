@@ -21,6 +21,7 @@
 15. Marking a line as `freight_included` changes no line's share of the insurance.
 16. On any day, my goods come under at most one preference of a given name, and at most one exemption of a given name.
 17. I'm never quoted for an origin that isn't on the list of 250, or from a tariff that has one.
+18. Zeros count as real digits of a code only if some entry has that code.
 
 ## Other rules
 - A code that the tariff doesn't list is quoted under a broader entry, since the server has no list of the codes that exist. Zeros at its end are taken off first, as README.md says.

@@ -45,7 +45,9 @@ A request is one JSON object in one datagram, as in examples/request.json. If no
 ### Zeros at the end of a code
 Invoice systems fill a short code out with zeros, so the server takes `00` pairs off the end of a line's code, one at a time. It stops as soon as what's left has only two digits, doesn't end in `00`, or is exactly a code that's listed by an entry, an exemption, a preference or a surcharge in force on the request's date. Their other conditions don't matter for this. The line is then answered as if it had been sent with what's left, except that a quoted line's `code` has all the digits that were sent. So with the sample tariff, `2200.00` is asked about, just as `22` is.
 
-Digits alone can't tell padding from a real code such as `2203.00`. **If a real code ends in `00` and the tariff charges differently for its neighbours, it needs an entry of its own to be quoted.** Codes in the tariff are taken as written.
+Digits alone can't tell padding from a real code such as `2203.00`. **If a real code ends in `00` and the tariff charges differently for its neighbours, it needs an entry of its own to be quoted.** Entries' codes are taken as written.
+
+The server won't start if an exemption, a preference or a surcharge lists a code of four or more digits that ends in `00`, unless an entry, of whatever dates, has exactly those digits. Take the zeros off, as in `6907` for `6907.00`, or give the code an entry.
 
 ## Replies
 Amounts are in dirhams. The `status` is one of these:

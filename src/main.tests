@@ -109,6 +109,7 @@ test "the server doesn't start with a preference or a surcharge that's unclear" 
     ("surcharges", "{tiles},{raised}", "tiles"),
     ("surcharges", tiles.replace(`"origins":["CN","IN"],`, ""), "origins"),
     ("surcharges", tiles.replace(`"rate"`, `"documents":["permit"],"rate"`), "surcharges[0]"),
+    ("surcharges", tiles.replace("6907", "6907.00"), "tiles lists 690700"),
     ("preferences", "{tiles},{raised}", "two preferences named tiles"),
     ("preferences", `{"name":"india","from":"2020-01-01","rate":{"percent":2}}`, "no conditions"),
   )

@@ -2,6 +2,7 @@
 // none of the program's rules. It judges a short code by trying every way to complete it.
 import json { quote }
 import ./protocol
+import ./samples { verdict }
 import ./tariff
 import ./worlds { Cash, Extra, Item, Levy, Listed, Relief, Rule, World, array, decimal, object }
 
@@ -290,9 +291,29 @@ fn Refusal.json(self) -> Text {
   ])
 }
 
+// The codes with zeros that reliefs, offers and extras list, and that no rule has on any day.
+fn World.padded_codes(self) -> List<Listed> {
+  reliefs = @listed_reliefs() + @listed_offers().map(offer => offer.conditions)
+  listed = reliefs.flat_map(relief => relief.codes) + @extras.flat_map(extra => extra.codes())
+  Listed.all.filter(code => {
+    code.digits.ends_with("00")
+      and listed.has(code)
+      and @listed_rules().all(rule => rule.code != code)
+  })
+}
+
+test "a tariff is refused until each code that it lists with zeros has an entry" (world: World) {
+  padded = world.padded_codes()
+  expect verdict(world.tariff_json(0, lapsed: padded)) == "ok"
+  for missing in padded {
+    told = verdict(world.tariff_json(0, lapsed: padded.filter(code => code != missing)))
+    expect told.contains("lists {missing.digits}, which no entry has")
+  }
+}
+
 fn World.servers_reply(self) -> Text {
   consignment_fils = @values().whole.total() catch _ { 0 }  // Then no ceiling is looked at.
-  desk = tariff.parse(@tariff_json(consignment_fils))
+  desk = tariff.parse(@tariff_json(consignment_fils, lapsed: @padded_codes()))
   padding = " ".repeat((200 + 40 * @extras.size) * @items.size)
   protocol.reply_to(desk, @request_json() + padding) else panic("no reply")
 }

@@ -25,11 +25,14 @@ data Desk {
   steel_minimum: Text = `{"per_line":300}`,
   preferences: List<Text> = [india, india_steel],
   surcharges: List<Text> = [tiles, tiles_area],
+  lapsed_code: Text? = none,  // of an entry that ended long ago
 }
 
 fn Desk.json(self) -> Text {
+  in_2020 = `"from":"2020-01-01","through":"2020-12-31","rate":{"percent":9}`
+  lapsed = @lapsed_code.map(code => "\{\"code\":\"{code}\",{in_2020}},") else ""
   """
-    \{"entries":[
+    \{"entries":[{lapsed}
       \{"code":"69","from":"2020-01-01","rate":\{"percent":5}},
       \{"code":"72","from":"2020-01-01","rate":{@steel_rate},"minimum":{@steel_minimum}}],
      "exemptions":[\{"name":"factory","from":"2020-01-01","documents":["factory-licence"]}],
@@ -322,14 +325,18 @@ test "the longer codes of both lists come together, sorted and limited, before a
 }
 
 test "zeros that a surcharge or a preference lists aren't padding, while it's in force" {
-  listed = Desk { surcharges: [tiles, tiles_area.replace("6907.21", "6907.00")] }
+  listed = Desk {
+    surcharges: [tiles, tiles_area.replace("6907.21", "6907.00")],
+    lapsed_code: "6907.00",
+  }
+
   expect listed.ask(goods("6907.00.00", "CN", m2: 400))
     == "3350.00 by rate, with tiles 2350.00 tiles-area 500.00"
 
   for_others = tiles_area.replace("6907.21", "6900").replace("CN", "ES")
   chapter = each(
-    Desk { surcharges: [tiles, for_others] },
-    Desk { preferences: [for_others], surcharges: [tiles] },
+    Desk { surcharges: [tiles, for_others], lapsed_code: "6900" },
+    Desk { preferences: [for_others], surcharges: [tiles], lapsed_code: "6900" },
   )
   expect chapter.ask(goods("6900.00", "CN")) == "500.00 by rate"
   expect chapter.ask(goods("6900.00", "CN"), "2026-12-31") == asks_for(["6907"])

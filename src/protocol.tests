@@ -332,7 +332,9 @@ test "a padded code is asked about if some of its goods would be exempt" {
 }
 
 test "zeros that an exemption lists aren't padding" {
-  listed = pump_tariff.replace("8413.70", "8413.00")
+  lapsed = `{"code":"8413.00","from":"2020-01-01","through":"2020-12-31","rate":{"percent":9}}`
+  listed =
+    pump_tariff.replace("8413.70", "8413.00").replace(`"entries":[`, "\"entries\":[{lapsed},")
   expect ask_about(listed, "8413.00.00", "SA") == "84130000 pays 0.00 under 84, exempt as pumps"
   expect ask_about(listed, "8413.00.00", "GB") == "84130000 pays 500.00 under 84"
 }

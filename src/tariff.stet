@@ -1,5 +1,6 @@
 // The file that the desk supplies.
 import json { Json }
+import ./code { Code }
 import ./entries { Entry }
 import ./exchange { ExchangeRate }
 import ./exemptions { Exemption }
@@ -38,6 +39,11 @@ pub type Tariff {
     every code in surcharge.codes { zeros.has_no_padding(code, @entries) }
   }
 
+pub type ItemKind = exemption | preference | surcharge
+
+// A code whose zeros no entry has, and the item that lists it.
+pub data PaddedCode { kind: ItemKind, name: Text, code: Code }
+
 // Something in the tariff that could be read in two ways.
 pub type Ambiguity =
   | two_entries(Term)
@@ -47,6 +53,7 @@ pub type Ambiguity =
   | two_preferences(Term)
   | no_conditions(Text)
   | unconditional_preference(Text)
+  | padded_code(PaddedCode)
 
 pub Ambiguity is Shown {
   fn text(self) -> LogLine {
@@ -60,8 +67,50 @@ pub Ambiguity is Shown {
         "two preferences named {term.name} cover the same goods from one origin on {term.from}"
       :no_conditions(name) => "the exemption {name} has no conditions, so nothing would pay duty"
       :unconditional_preference(name) => "the preference {name} has no conditions"
+      :padded_code(PaddedCode { kind, name, code }) => "the {kind} {name} lists {code}, which no entry has, so take the zeros off or give the code an entry"
     }
   }
+}
+
+fn first_padded(codes: [Code], entry_codes: Set<Text>) -> Code? {
+  codes.first_where(
+    code => code.without_last_zeros() is not none and not entry_codes.has(code.digits)
+  )
+}
+
+spec fn lists_no_padding(draft: Draft) -> Bool {
+  (every exemption in draft.exemptions { zeros.lists_no_padding(exemption, draft.entries) })
+    and (every preference in draft.preferences {
+      zeros.lists_no_padding(preference.terms(), draft.entries)
+    })
+    and every surcharge in draft.surcharges {
+      every code in surcharge.codes { zeros.has_no_padding(code, draft.entries) }
+    }
+}
+
+fn Draft.padded_code(self) -> PaddedCode? {
+  claim (result is none) == lists_no_padding(self)
+
+  entry_codes = Set.of(@entries.map(entry => copy entry.code.digits))
+  for exemption in @exemptions {
+    if exemption.codes is some(codes) and first_padded(codes, entry_codes) is some(code) {
+      return PaddedCode { kind: :exemption, name: exemption.name, code }
+    }
+  }
+
+  for preference in @preferences {
+    if preference.terms().codes is some(codes) and first_padded(codes, entry_codes) is some(code) {
+      return PaddedCode { kind: :preference, name: preference.terms().name, code }
+    }
+  }
+
+  for surcharge in @surcharges {
+    if first_padded(surcharge.codes, entry_codes) is some(code) {
+      return PaddedCode { kind: :surcharge, name: surcharge.name, code }
+    }
+  }
+
+  none
 }
 
 fn Draft.ambiguity(self) -> Ambiguity? {
@@ -89,6 +138,7 @@ fn Draft.ambiguity(self) -> Ambiguity? {
     return :unconditional_preference(unconditional.name)
   }
 
+  if @padded_code() is some(padded) { return :padded_code(padded) }
   exemption_terms: List<read Exemption> = @exemptions.map(exemption => exemption)
   if renewals.find_overlap(exemption_terms) is some(term) { return :two_exemptions(term) }
   :two_preferences(try renewals.find_overlap(preference_terms))
@@ -101,6 +151,7 @@ fn accept(take draft: Draft) -> Tariff fails Ambiguity {
       and surcharges.has_one_a_day(draft.surcharges)
       and renewals.has_one_a_day(draft.exemptions)
       and renewals.has_one_a_day(draft.preferences.map(preference => preference.terms()))
+      and lists_no_padding(draft)
       and draft.exemptions.all(exemption => exemption.has_conditions())
       and draft.preferences.all(preference => preference.terms().has_conditions()))
 

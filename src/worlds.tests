@@ -230,7 +230,17 @@ fn Coin.rates_json(self) -> List<Text> {
   ]))
 }
 
-pub fn World.tariff_json(self, consignment_fils: Int) -> Text {
+fn lapsed_entry_json(code: Listed) -> Text {
+  object([
+    ("code", quote(code.digits)),
+    ("from", quote("2026-01-01")),
+    ("through", quote("2026-12-31")),
+    ("rate", Levy.flat.json),
+  ])
+}
+
+// Each of the `lapsed` codes gets an entry that ended before the first day.
+pub fn World.tariff_json(self, consignment_fils: Int, lapsed: [Listed]) -> Text {
   foreign = Coin.all.filter(coin => coin != :dirham)
   var exemptions = List<Text>(), preferences = List<Text>()
   for place, relief in @listed_reliefs() {
@@ -242,7 +252,7 @@ pub fn World.tariff_json(self, consignment_fils: Int) -> Text {
   }
 
   object([
-    ("entries", array(@listed_rules().map(rule => rule.json()))),
+    ("entries", array(@listed_rules().map(rule => rule.json()) + lapsed.map(lapsed_entry_json))),
     ("exchange_rates", array(foreign.flat_map(coin => coin.rates_json()))),
     ("exemptions", array(exemptions)),
     ("preferences", array(preferences)),

@@ -36,3 +36,9 @@ test "a surcharge may list zeros that an entry has, even one that has lapsed" {
   expect ask_about(lapsed, "2203.00.00", "CN") == "22030000 pays 1500.00 under 22"
   expect ask_about(lapsed, "2203.00.00", "DE") == "22030000 pays 500.00 under 22"
 }
+
+test "only a last pair of zeros needs an entry, and that entry may be yet to begin" {
+  future = entry_for("6907.00").replace("2020", "2030")
+  code = each("00", "6910", "690010", "69.07 00")
+  expect verdict(tariff_with([future], surcharges: [tiles.replace("6907", code)])) == "ok"
+}
