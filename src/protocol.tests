@@ -121,6 +121,20 @@ test "another server's error gets no reply, since it would send the same again" 
   expect reply_to(desk(), complaint) is none
 }
 
+test "an error that only names lines or freight gets no reply" {
+  complaint = each(
+    `{"errors":{"customer":"is required","lines":"is required"}}`,
+    `{"lines":["is required"],"freight":["is required"]}`,
+    `{"lines":`,
+  )
+  expect reply_to(desk(), complaint.pad_end(500)) is none
+}
+
+test "a bad request is refused if it has the start of a line or of its freight" {
+  sent = each(`{"lines" : [ {"code":"69`, `{"freight":{"amount":0,"currency":"AED"},"lines":[]}`)
+  expect answer(desk(), sent.pad_end(500)).starts_with(`{"status":"bad_request"`)
+}
+
 // How a server for some other protocol might answer all that it's sent.
 type Stranger =
   | fixed_error(Text)
