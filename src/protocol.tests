@@ -172,6 +172,36 @@ test "a request that's forged in another server's name draws at most two replies
   expect reply_to(desk(), stranger.answer(second)) is none
 }
 
+// Another server's complaint about one of its own fields, which may be named like one of ours.
+type FieldName = lines | freight | airlines | freight_by | errors
+
+table Complaint   | tokens: [Str] {
+  words           | [`"is required"`]
+  number          | ["3"]
+  null            | ["null"]
+  empty_list      | ["[", "]"]
+  list_of_words   | ["[", `"is required"`, ",", `{`, "}", "]"]
+  list_of_lists   | ["[", "[", `{`, "}", "]", "]"]
+  list_of_objects | ["[", `{`, `"code"`, ":", `"blank"`, "}", "]"]
+  object          | [`{`, `"code"`, ":", `"blank"`, "}"]
+  quoted_request  | [`"send \"lines\":[{}] and \"freight\":{}"`]
+}
+
+// A peer that always sends the same error keeps an exchange going for as long as it's answered.
+test "an error is answered only if its lines or its freight have the shape of a request's" (
+  fields: List<(FieldName, Complaint)>,
+) {
+  var tokens: List<Text> = [`{`, `"errors"`, ":", `{`, `"customer"`, ":", "null"]
+  for (field, complaint) in fields {
+    tokens += [",", json.quote(field.name), ":"]
+    for token in complaint.tokens { tokens.push(token) }
+  }
+
+  error = tokens.join(each("", " ", "\r\n\t")) + each("}}", "")
+  is_like_a_request = fields.has((:lines, :list_of_objects)) or fields.has((:freight, :object))
+  expect (reply_to(desk(), error.pad_end(500)) is not none) == is_like_a_request
+}
+
 test "a damaged request gets no long reply, and can't set two servers answering each other" (
   at: u8,
   removed: u8,
