@@ -59,7 +59,7 @@ Amounts are in dirhams. The `status` is one of these:
 | `bad_request` | A `message` that says what's wrong and where |
 | `needs_padding` | `pad_to`. Add spaces to the end of the request until it has that many bytes, and send it again. That gets its real reply |
 
-A sender's address can be forged, so a reply is never more than three times the size of its request. That's the reason for padding. A datagram gets no reply if it doesn't begin with `{`, looks like a reply, or is too small even for `needs_padding`. Nor does one that has neither a `"lines":` nor a `"freight":`, since it may be another server's error, and the two would answer each other forever.
+A sender's address can be forged, so a reply is never more than three times the size of its request. That's the reason for padding. A datagram gets no reply if it doesn't begin with `{`, looks like a reply, or is too small even for `needs_padding`. One that isn't a valid request is answered only if it contains `"lines":[{` or `"freight":{`, with any white space around the colon and the bracket. Anything else may be another server's error, and the two would answer each other forever.
 
 | Problem | Means |
 |-|-|
@@ -152,6 +152,6 @@ The proofs also take the request and the tariff at their word. Nothing checks th
 - That a quote is `too_long` just when it wouldn't fit without descriptions, and that one with no preference or surcharge never is.
 - Which problem is given when several are true, and that `longer_codes` and `more` leave out none of the codes that they should have.
 - That every request gets a reply, and that padding it as asked gets the real one.
-- That the server ignores its own replies and other servers' errors. It would keep answering a server that put `"lines":` or `"freight":` in all of its errors.
+- That the server ignores its own replies, and other servers' errors that have neither `"lines":[{` nor `"freight":{`.
 
 The tests compare whole replies with a plain model, on generated tariffs and requests of up to 100 lines, and run the built server with 60,000 entries, 15,000 surcharges and the largest requests.

@@ -66,7 +66,7 @@ test "a stray datagram gets no reply" {
 
 test "a small datagram gets a small reply, even after a large one from the same sender" {
   with_server(() => {
-    small = `{"lines":"x"}   `
+    small = `{"lines":[{}]}  `
     expect send("victim", small.pad_end(5000)).size > 3 * small.size
     notice = send("victim", small)
     expect notice.starts_with(`{"status":"needs_padding"`) and notice.size <= 3 * small.size
@@ -75,7 +75,7 @@ test "a small datagram gets a small reply, even after a large one from the same 
 
 test "the limit on a reply goes by the bytes that were sent, and not one more or fewer" {
   with_server(() => {
-    small = `{"lines":"x"}`
+    small = `{"lines":[{}]}`
     size = send("clerk", small.pad_end(5000)).size.ceil_div(3)
     expect send("clerk", small.pad_end(size)).starts_with(`{"status":"bad_request"`)
     expect send("clerk", small.pad_end(size - 1)).starts_with(`{"status":"needs_padding"`)

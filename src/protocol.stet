@@ -36,16 +36,26 @@ fn is_request(datagram: [u8]) -> Bool {
   datagram.trim_start().starts_with("\{") and not datagram.starts_with(`{"status":`)
 }
 
-// Whether the name comes in quotes before a colon, even if the text isn't quite JSON.
-fn has_field(text: Str, name: Str) -> Bool {
-  text.split_text(json.quote(name))[1..].any(after => after.trim_start().starts_with(":"))
+// White space may come before each of the symbols.
+fn starts_with_symbols(text: [u8], symbols: [u8]) -> Bool {
+  var rest = text
+  for symbol in symbols {
+    rest = rest.trim_start().strip_prefix([symbol]) else return false
+  }
+
+  true
+}
+
+// Whether the name comes in quotes before these symbols, even if the text isn't quite JSON.
+fn has_field(text: Str, name: Str, symbols: Str) -> Bool {
+  text.split_text(json.quote(name))[1..].any(after => starts_with_symbols(after, symbols))
 }
 
 // Returns none for what may be another server's error, since refusing it would draw one more.
 fn outcome_of(tariff: Tariff, datagram: [u8]) -> Outcome? {
   request = json.decode_strict<Request>(datagram) catch e {
     text = datagram.utf8_lossy()
-    if not has_field(text, "lines") and not has_field(text, "freight") { return none }
+    if not has_field(text, "lines", `:[{`) and not has_field(text, "freight", `:{`) { return none }
     return :bad_request(BadRequest { message: e.public_message().first_bytes(max_message_size) })
   }
 

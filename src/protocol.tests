@@ -104,7 +104,7 @@ test "wherever a datagram breaks off, padding it as asked gets its real reply" (
 
 test "what isn't a request gets no reply, and nor does one of the server's own replies" {
   expect reply_to(desk(), each("", "\{}", "GET / HTTP/1.1".pad_end(500))) is none
-  cut_off = `{"lines":`
+  cut_off = `{"lines":[{`
   sent = each(request_with([washer]), request_with([]), cut_off.pad_end(20), cut_off.pad_end(500))
   expect reply_to(desk(), answer(desk(), sent).pad_end(500)) is none
   expect answer(desk(), sent) != ""
