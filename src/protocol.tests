@@ -214,6 +214,23 @@ test "a damaged request gets no long reply, and can't set two servers answering 
   expect reply_to(desk(), reply) is none
 }
 
+const mark: [u8] = [0xef, 0xbb, 0xbf]
+
+test "a request is answered after one byte-order mark, but not after two, and a reply never is" {
+  ceramics = tariff.parse(samples.tariff_with())
+  sinks = `{"code":"6910","value":{"amount":10000,"currency":"AED"},"kg":100,"origin":"DE"}`
+  (code, start) = each(
+    ("6910", `{"status":"quoted","id":"q1","duty":500.00,`),
+    ("691", `{"status":"bad_request","id":"q1",`),
+  )
+  sent = request_with([sinks.replace("6910", code)], freight: 0)
+  reply = answer(ceramics, sent)
+  expect reply.starts_with(start)
+  expect reply_to(ceramics, concat([mark, sent])) == reply
+  expect reply_to(ceramics, concat([mark, mark, sent])) is none
+  expect reply_to(ceramics, concat([mark, reply])) is none
+}
+
 test "descriptions are left out if a quote wouldn't fit in a datagram with them" {
   sent = request_with(List.filled(100, washer)).pad_end(max_datagram_size)
   expect answer(desk("x".repeat(400)), sent).count("description") == 100
