@@ -231,6 +231,17 @@ test "a request is answered after one byte-order mark, but not after two, and a 
   expect reply_to(ceramics, concat([mark, reply])) is none
 }
 
+// The datagram is a request up to some byte, so some are too small for a reply or need padding.
+test "a byte-order mark counts for just as much as three spaces of padding" (ending: List<u8>) {
+  wordy = desk("x".repeat(each(1, 2000)))
+  whole = each("", "\r\n") + each(request_with([washer]), `{"lines":[{"code":"84\u0035"}]}`)
+  for size in 1..=whole.size {
+    sent = concat([whole.bytes[..size], ending])
+    expect reply_to(wordy, concat([mark, sent])) == reply_to(wordy, concat([sent, "   "]))
+    expect reply_to(wordy, concat([" ", mark, sent])) is none
+  }
+}
+
 test "descriptions are left out if a quote wouldn't fit in a datagram with them" {
   sent = request_with(List.filled(100, washer)).pad_end(max_datagram_size)
   expect answer(desk("x".repeat(400)), sent).count("description") == 100
