@@ -26,7 +26,7 @@ The tariff is read at the start, so restart the server after changing it. The ex
 **Open the port only to the desk's clerks, and no more widely.** Anyone who can reach it may ask, and no sender is limited, so one busy sender can shut the others out. Nothing is encrypted or saved.
 
 ## Requests
-A request is one JSON object in one datagram, as in examples/request.json. If no reply comes, send it again. A field with `?` may be left out, and an unknown one is refused.
+A request is one JSON object in one datagram, as in examples/request.json. If no reply comes, send it again. A field with `?` may be left out, and an unknown one is refused. One UTF-8 byte-order mark at the very start is skipped, though its three bytes count towards the datagram's size.
 
 | Field | Holds |
 |-|-|

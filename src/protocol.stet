@@ -15,6 +15,8 @@ const max_growth = 3
 
 const max_message_size = 300  // A message can quote the request.
 
+const byte_order_mark: [u8] = [0xef, 0xbb, 0xbf]  // Some Windows tools add one unseen.
+
 data BadRequest { message: Text }
 data Padding { pad_to: Int }
 
@@ -89,9 +91,10 @@ pub fn reply_to(tariff: Tariff, datagram: [u8]) -> Text? {
 
   // If the padding were read, it could lengthen the message about JSON that breaks off.
   unpadded = datagram.trim_end_chars(" ")
-  if not is_request(unpadded) { return none }
-  id = json.try_decode<Envelope>(unpadded.utf8_lossy())?.id
-  reply = encode_to_fit(id, try outcome_of(tariff, unpadded))
+  content = unpadded.strip_prefix(byte_order_mark) else unpadded
+  if not is_request(content) { return none }
+  id = json.try_decode<Envelope>(content.utf8_lossy())?.id
+  reply = encode_to_fit(id, try outcome_of(tariff, content))
   allowance = max_growth * datagram.size
   if reply.size <= allowance { return reply }
   notice = encode(id, :needs_padding(Padding { pad_to: reply.size.ceil_div(max_growth) }))
