@@ -1,7 +1,7 @@
 # Notes
 
 ## Open questions
-- What should a request get if every line has `freight_included`, but there's still freight to share? Any quote would break rule 1 or rule 14, so for now it's `not_quoted`, with the new problem `no_line_for_freight`. If its freight comes to 0.00 dirhams, it's quoted.
+None.
 
 ## Rules that must always hold
 1. The lines' shares of freight and of insurance add up to what I was billed, to the fils.
@@ -32,6 +32,7 @@
 - Surcharges are added after the minimum is applied, and don't count towards it. No two with one name may be in force on one day, even for different goods or origins.
 - An exemption waives the minimum charge too, but no surcharge. Its value ceiling, like a preference's, is for the consignment, with freight and insurance, so that splitting goods over more lines gains nothing.
 - Freight is shared over the lines whose price doesn't include it, by weight, unless the request asks for value. Insurance is always shared over every line, by value.
+- If every line has `freight_included` but there's still freight to share, the request is `not_quoted` with `no_line_for_freight`, since any quote would break rule 1 or rule 14. If its freight comes to 0.00 dirhams, it's quoted.
 - Each share is rounded down, and the spare fils go to the lines that lost the most by that. In a tie, the earlier line gets one.
 - A conversion is rounded to the nearest fils, with a half going up. Freight and insurance are converted once, before they're shared.
 - An amount can't have more decimal places than its currency, or more than three, not counting zeros at the end. So `1.500` euros is one and a half. A weight or a count may have three, a percentage or a price per kg or unit four, and an exchange rate nine.
@@ -44,5 +45,7 @@
 - An exempt line still needs an entry and a code that settles it, but a quantity only for a surcharge. If several exemptions apply, the first in the tariff is named.
 - More digits are asked for when only some of a code's goods would be exempt, even if their rate is zero. They're also asked for when a preference or a surcharge covers only some of them and its other conditions are met, even if the duty would come out the same.
 - A code that's listed by a preference or a surcharge in force stops zeros coming off, whatever its other conditions.
-- The clerk's word is taken for origins and documents. A document with no dates is valid on any day.
+- One preference or exemption may repeat a code or an origin, or list a code under another of its own. A preference and an exemption may share a name.
+- A tariff with several faults is refused for just one of them, which may be any.
+- The clerk's word is taken for which country goods come from, and for documents. A document with no dates is valid on any day.
 - If a quote wouldn't fit in a datagram, the entries' descriptions are left out of it. If it still wouldn't, it's `not_quoted` with the one problem `too_long`.

@@ -107,6 +107,13 @@ With that tariff, 10,000 dirhams of `6907.22` from India, with the certificate, 
 - A code gets `code_too_short` if more digits could bring the line under another surcharge or, unless it's exempt, another preference.
 - A line has one `quantity`, so **use one unit for all the charges on the same goods.** Otherwise they can't be quoted.
 
+## Limits
+- **A renewal under another name isn't caught.** If `india-2027` is added and `india` isn't ended, goods get whichever is cheaper.
+- **Nor is a mistyped code, a padded entry, or five digits filled out with one zero,** since the server has no list of the codes that exist. `2280.30` sent for `2208.30`, an entry written as `6907.00` for `6907`, and `8450.10` sent for `8450.1` can each get too low a quote, with no warning.
+- **A peer whose errors contain `"lines":[{` or `"freight":{` is still answered.** If all of them do, one forged datagram can start an endless exchange with it.
+- **Splitting a consignment over requests can bring it under a value ceiling,** since each request is valued by itself. One of more than 100 lines has to be split.
+- **Hundreds of thousands of preferences slow replies,** so list codes together where their terms agree.
+
 ## What's proved and what's tested
 The proofs about quotes and refusals cover working out the answer. Reading the request and the tariff, and putting that answer into the reply, are only tested.
 
@@ -114,8 +121,11 @@ The proofs also take the request and the tariff at their word. Nothing checks th
 
 **Proved of every tariff in use:** no code has two entries on a day, no currency has two rates, and no name has two surcharges. So goods have just one most specific entry, and money has just one worth. Dates that don't overlap are never refused as overlapping.
 
+**Proved of renewals:** on any day, goods from one origin come under at most one preference of a given name, and at most one exemption of a given name. Two are never refused as overlapping unless they share a name, a day, some goods and an origin.
+
 **Proved of zeros at the end of a code:**
 - They're taken off exactly as "Zeros at the end of a code" says.
+- They count as real digits only if some entry, of whatever dates, has that code. That goes for a line's code, and for every code that an exemption, a preference or a surcharge lists.
 - Adding them never gets a quote for a line that would be refused, unless the tariff lists the code with some or all of those zeros. Any listing in force counts, even one for another origin.
 - Taking them off never changes a quoted line's duty or entry. A refusal is about the code without them.
 
@@ -148,10 +158,12 @@ The proofs also take the request and the tariff at their word. Nothing checks th
 
 **Only tested:**
 - Reading and writing JSON, including `bad_request`, reading a code's digits, and refusing an exemption or a preference with no condition, or a null or an empty list in one of those or in a surcharge.
+- What the message says when a tariff is refused.
+- That a byte-order mark changes nothing but a datagram's size.
 - That a request and a tariff may have just the 250 origins. Each origin is checked as it's read, and a test tries every pair of letters.
 - That a quote is `too_long` just when it wouldn't fit without descriptions, and that one with no preference or surcharge never is.
 - Which problem is given when several are true, and that `longer_codes` and `more` leave out none of the codes that they should have.
 - That every request gets a reply, and that padding it as asked gets the real one.
 - That the server ignores its own replies, and other servers' errors that have neither `"lines":[{` nor `"freight":{`.
 
-The tests compare whole replies with a plain model, on generated tariffs and requests of up to 100 lines, and run the built server with 60,000 entries, 15,000 surcharges and the largest requests.
+The tests compare whole replies with a plain model, on generated tariffs and requests of up to 100 lines, and run the built server with 60,000 entries, 60,000 preferences of one name, 15,000 surcharges and the largest requests.

@@ -1,4 +1,5 @@
 # Reviews
+The owner has since ruled on the gaps below. Gaps 1, 2, 4, 8 and 13, and the origins in gap 3, were fixed as far as README.md's "Limits" say. Gap 6 is now a rule, and the others stay.
 
 ## 2027-01-07, at e81f58b
 **No bug found**, beyond the gaps below, which README.md or NOTES.md already names.
