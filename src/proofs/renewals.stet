@@ -38,6 +38,4 @@ proof fn one_origin_makes_rivals(
     == places.filter(place => lists_origin(listed[place], origin))
       + places.filter(place => listed[place].origins is none)
   claim are_rivals(listed, places, rivals)
-
-  prove are_distinct(places.filter(place => lists_origin(listed[place], origin)))
 }
