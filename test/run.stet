@@ -9,6 +9,7 @@ import tasks
 import unix
 
 const code_count = 15_000
+const namesake_count = 60_000
 const max_datagram_size = 65_507
 
 // The codes are spread over 97 chapters.
@@ -29,8 +30,10 @@ fn origin_lists() -> Text {
     surcharges.push(by_origin("safeguard-{index}", "TR", chapters, 1))
   }
 
-  var preferences =
-    List.filled_by(60_000, index => by_origin("asia", "LK", [json.quote(code_at(index))], 3))
+  var preferences = List.filled_by(
+    namesake_count,
+    index => by_origin("asia", "LK", [json.quote(code_at(index))], 3),
+  )
   preferences += [by_origin("asia", "NP", chapters, 4), by_origin("india", "IN", codes, 2)]
   "\"preferences\":[{preferences.join(",")}],\"surcharges\":[{surcharges.join(",")}]"
 }
@@ -51,6 +54,12 @@ fn large_tariff() -> Text {
     }
 
     entries.push("{head},\"from\":\"2027-01-01\",\"rate\":\{\"percent\":5}}")
+  }
+
+  // A preference's code may end in 00 only if it has had an entry.
+  lapsed = `"from":"2020-01-01","through":"2020-12-31","rate":{"percent":9}`
+  for index in code_count..namesake_count by 100 {
+    entries.push("\{\"code\":\"{code_at(index)}\",{lapsed}}")
   }
 
   "\{\"entries\":[{entries.join(",")}],{origin_lists()}}"
