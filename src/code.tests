@@ -1,4 +1,4 @@
-import ./samples { code }
+import ./helpers/samples { code }
 
 test "dots and spaces between pairs are ignored" { expect code("8471.30 00").digits == "84713000" }
 

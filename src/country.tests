@@ -1,4 +1,5 @@
-import ./samples { ask_about, tariff_with, verdict }
+import ./helpers/clerk { ask_about }
+import ./helpers/samples { tariff_with, verdict }
 
 const tiles = `{"name":"tiles","from":"2020-01-01","codes":["6907"],"origins":["CN","GB"],"rate":{"percent":23.5}}`
 const relief = `{"name":"relief","from":"2020-01-01","origins":["CN","GB"]}`

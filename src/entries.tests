@@ -1,5 +1,6 @@
 import ./charge { Factor }
-import ./samples { code, day }
+import ./helpers/clerk { asks_for, no_entry }
+import ./helpers/samples { code, day }
 
 fn entry(digits: Str, percent: Factor, from: Str = "2020-01-01", through: Str? = none) -> Entry {
   Entry {
@@ -31,12 +32,12 @@ test "an entry counts from its first day through its last, and a broader one on 
   expect most_specific(entries, code("7214"), day("2019-12-31")) is none
 }
 
-fn asks_for(digits: [Str]) -> Reason {
-  :code_too_short(LongerCodes { longer_codes: digits.map(text => code(text)), more: 0 })
-}
+// Returns the problems that a request for just this code would have.
+fn refusal(entries: [Entry], digits: Str, date: Str = "2027-01-07") -> Text? {
+  _ = find(entries, code(digits), day(date)) catch reason {
+    return json.encode([problem.Problem.on_line(0, reason)])
+  }
 
-fn refusal(entries: [Entry], digits: Str, date: Str = "2027-01-07") -> Reason? {
-  _ = find(entries, code(digits), day(date)) catch reason { return reason }
   none
 }
 
@@ -59,14 +60,14 @@ test "a rate that isn't in force doesn't make a code too short" {
 
 test "a short code with no entry of its own isn't given the rate of a longer one" {
   expect refusal([entry("220110", 5)], "22") == asks_for(["220110"])
-  expect refusal([entry("220110", 5)], "2208") == :no_entry
-  expect refusal([], "22") == :no_entry
+  expect refusal([entry("220110", 5)], "2208") == no_entry
+  expect refusal([], "22") == no_entry
 }
 
 test "only the first twenty of the longer codes are listed" {
   entries = List.filled_by(25, i => entry("84{(25 - i).zero_pad(2)}", 5))
-  longer_codes = List.filled_by(20, i => code("84{(i + 1).zero_pad(2)}"))
-  expect refusal(entries, "84") == :code_too_short(LongerCodes { longer_codes, more: 5 })
+  longer_codes = List.filled_by(20, i => "84{(i + 1).zero_pad(2)}")
+  expect refusal(entries, "84") == asks_for(longer_codes, more: 5)
 }
 
 test "a different minimum is a different rate" {

@@ -1,4 +1,4 @@
-import ./samples { cash, day }
+import ./helpers/samples { cash, day }
 
 fn rates() -> List<ExchangeRate> {
   json.decode_strict<List<ExchangeRate>>(`

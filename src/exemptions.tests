@@ -1,5 +1,5 @@
 import ./request { Document }
-import ./samples { cash, code, day }
+import ./helpers/samples { cash, code, day }
 
 fn medicine() -> Exemption {
   json.decode_strict<Exemption>(`

@@ -1,6 +1,7 @@
 // These tests run the real main on a simulated network and clock.
 import tasks
 import server/scenarios { checkpoint, run_command, send_sigterm, udp_connect_to, write_bytes }
+import ./helpers/clerk { Shipment, goods }
 
 with scenarios
 
@@ -26,37 +27,34 @@ fn send(client: Str, datagram: Str) -> Text {
   write_bytes(client, datagram, 1s).bytes().utf8_lossy()
 }
 
-fn request_for(code: Str, dirhams: Int) -> Text {
-  """
-    \{"date":"2027-01-07","freight":\{"amount":0,"currency":"AED"},
-     "lines":[\{"code":"{code}","value":\{"amount":{dirhams},"currency":"AED"},"kg":1,"origin":"CN"}]}
-    """
+fn ask(client: Str, code: Str, dirhams: Int = 1000) -> Text {
+  send(client, Shipment { lines: [goods(code, dirhams: dirhams)] }.json())
 }
 
 test "a request gets a quote" {
   with_server(() => {
-    expect send("clerk", request_for("8450", 1000)).starts_with(`{"status":"quoted","duty":50.00,`)
+    expect ask("clerk", "8450").starts_with(`{"status":"quoted","duty":50.00,`)
   })
 }
 
 test "goods that the tariff doesn't list get no quote" {
   with_server(() => {
-    expect send("clerk", request_for("0803", 1000))
+    expect ask("clerk", "0803")
       == `{"status":"not_quoted","problems":[{"problem":"no_entry","line":1}]}` + "\n"
   })
 }
 
 test "the server asks for a more detailed code" {
   with_server(() => {
-    expect send("clerk", request_for("84", 1000))
+    expect ask("clerk", "84")
       .ends_with(`[{"problem":"code_too_short","line":1,"longer_codes":["8471"],"more":0}]}` + "\n")
   })
 }
 
 test "a bad request is refused, and the server carries on" {
   with_server(() => {
-    expect send("clerk", request_for("803", 1000)).starts_with(`{"status":"bad_request"`)
-    expect send("clerk", request_for("8450", 1000)).starts_with(`{"status":"quoted"`)
+    expect ask("clerk", "803").starts_with(`{"status":"bad_request"`)
+    expect ask("clerk", "8450").starts_with(`{"status":"quoted"`)
   })
 }
 
@@ -85,12 +83,12 @@ test "the limit on a reply goes by the bytes that were sent, and not one more or
 test "clerks who ask at the same time each get their own quote, and the same one again" {
   with_server(() => {
     replies = simulate(only: [], () => {
-      tasks.map_index(3, i => send("clerk-{i}", request_for("8450", 100 * (i + 1))))
+      tasks.map_index(3, i => ask("clerk-{i}", "8450", 100 * (i + 1)))
     })
 
     for i, reply in replies {
       expect reply.starts_with("\{\"status\":\"quoted\",\"duty\":{5 * (i + 1)}.00,")
-      expect send("clerk-{i}", request_for("8450", 100 * (i + 1))) == reply
+      expect ask("clerk-{i}", "8450", 100 * (i + 1)) == reply
     }
   })
 }

@@ -1,10 +1,11 @@
 // Compares the server's whole replies with a plain model of SPEC.md and NOTES.md. The model calls
 // none of the program's rules. It judges a short code by trying every way to complete it.
 import json { quote }
+import ./helpers/json_text { array, decimal, object }
 import ./protocol
-import ./samples { verdict }
+import ./helpers/samples { verdict }
 import ./tariff
-import ./worlds { Cash, Extra, Item, Levy, Listed, Relief, Rule, World, array, decimal, object }
+import ./worlds { Cash, Extra, Item, Levy, Listed, Relief, Rule, World }
 
 // A problem as the reply should have it.
 data Complaint { line: Int?, json: Text }

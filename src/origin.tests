@@ -1,7 +1,6 @@
 // Preferences and surcharges, from the tariff's JSON to the reply's. The rates are made up.
 import json
-import ./protocol
-import ./tariff
+import ./helpers/clerk { Shipment, asks_for, goods }
 
 const india = `
   {"name":"india","from":"2020-01-01","codes":["69","72"],"origins":["IN"],
@@ -44,30 +43,8 @@ fn Desk.json(self) -> Text {
 const certificate = `{"kind":"origin-certificate"}`
 const licence = `{"kind":"factory-licence"}`
 
-fn goods(
-  code: Str,
-  origin: Str,
-  documents: [Str] = [],
-  dirhams: Int = 10_000,
-  kg: Int = 1000,
-  m2: Int? = none,
-) -> Text {
-  quantity = m2.map(count => ",\"quantity\":\{\"count\":{count},\"unit\":\"m2\"}") else ""
-  """
-    \{"code":"{code}","origin":"{origin}","documents":[{documents.join(",")}],
-     "value":\{"amount":{dirhams},"currency":"AED"},"kg":{kg}{quantity}}
-    """
-}
-
-// Pads the request if it's asked to.
-fn Desk.reply(self, lines: [Text], date: Str = "2027-01-07", freight: Int = 0) -> Text {
-  parsed = tariff.parse(@json())
-  sent = """
-    \{"date":"{date}","freight":\{"amount":{freight},"currency":"AED"},"lines":[{lines.join(",")}]}
-    """
-  first = protocol.reply_to(parsed, sent) else panic("no reply")
-  size = json.parse(first).at("pad_to").opt_int() else return first
-  protocol.reply_to(parsed, sent.pad_end(size)) else panic("no reply")
+fn Desk.reply(self, lines: [Text], date: Str = "2027-01-07", freight: Str = "0") -> Text {
+  Shipment { lines, date, freight }.padded_reply(@json())
 }
 
 fn summary(line: json.Node) -> Text {
@@ -211,7 +188,7 @@ test "goods that are charged by two units can't be quoted with a quantity in eit
 
 test "a percentage is of the customs value, and each surcharge is rounded by itself" {
   lines = [goods("6907.22", "CN", [], 1000, 100), goods("6907.22", "IN", [certificate], 1000, 200)]
-  reply = json.parse(desk.reply(lines, freight: 100))
+  reply = json.parse(desk.reply(lines, freight: "100"))
   first = reply.at("lines").item(0)
   second = reply.at("lines").item(1)
   expect first.at("customs_value").at("total").json() == "1033.33"
@@ -276,13 +253,8 @@ test "a quote that wouldn't fit in a datagram is refused" {
   expect crowded.reply(List.filled(100, goods("6910", "CN"))) == too_long
 }
 
-fn asks_for(longer_codes: [Text], more: Int = 0) -> Text {
-  listed = json.encode(copy longer_codes)
-  "[\{\"problem\":\"code_too_short\",\"line\":1,\"longer_codes\":{listed},\"more\":{more}}]"
-}
-
 test "a short code is asked about if more digits could bring a surcharge, even if it's exempt" {
-  documents: List<Str> = each([], [licence])
+  documents: List<Text> = each([], [licence])
   expect desk.ask(goods("69", "CN", documents)) == asks_for(["6907", "690721"])
   expect desk.ask(goods(each("6907", "6907.00"), "CN", documents)) == asks_for(["690721"])
 }

@@ -1,4 +1,4 @@
-import ./samples { day }
+import ./helpers/samples { day }
 
 type Day = Int where 1 <= it <= 6
 data Span { is_tea: Bool, start: Day, end: Day? }

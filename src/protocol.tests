@@ -1,7 +1,8 @@
 import ./charge
 import ./entries
 import ./money
-import ./samples { ask_about }
+import ./helpers/clerk { Shipment, ask_about, asks_for, goods, no_entry }
+import ./helpers/samples
 import ./surcharges
 import ./valuation
 
@@ -13,21 +14,14 @@ fn desk(description: Str = "Machinery") -> Tariff {
   )
 }
 
-const washer = `{"code":"8450","value":{"amount":1000,"currency":"AED"},"kg":60,"origin":"KR"}`
-
-fn request_with(lines: [Str], freight: Int = 100) -> Text {
-  `{"id":"q1","date":"2027-01-07","freight":{"amount":`
-    + "{freight}"
-    + `,"currency":"AED"},"lines":[`
-    + lines.join(",")
-    + "]}"
-}
+const washer = goods("8450", "KR", dirhams: 1000, kg: 60)
+const one_washer = Shipment { id: "q1", freight: "100", lines: [washer] }
 
 fn answer(tariff: Tariff, datagram: Str) -> Text { reply_to(tariff, datagram) else "" }
 
 test "a quote has the request's id, the totals, and each line's duty and entry" {
   figures = `"customs_value":{"goods":1000.00,"freight":100.00,"insurance":0.00,"total":1100.00}`
-  expect answer(desk(), request_with([washer]))
+  expect answer(desk(), one_washer.json())
     == `{"status":"quoted","id":"q1","duty":55.00,`
       + figures
       + `,"lines":[{"code":"8450","duty":55.00,"basis":"rate",`
@@ -39,7 +33,7 @@ test "a quote has the request's id, the totals, and each line's duty and entry" 
 
 test "every line that can't be quoted is named, and no total is given" {
   bananas = washer.replace("8450", "0803")
-  expect answer(desk(), request_with([bananas, washer, bananas]))
+  expect answer(desk(), Shipment { ..one_washer, lines: [bananas, washer, bananas] }.json())
     == `{"status":"not_quoted","id":"q1","problems":`
       + `[{"problem":"no_entry","line":1},{"problem":"no_entry","line":3}]}`
       + "\n"
@@ -54,25 +48,26 @@ test "a bad request's refusal has its id, and says where the mistake is" {
     ("2027-01-07", "2027-02-29", "date"),
     (`"freight"`, `"frieght"`, "frieght"),
   )
-  reply = answer(desk(), request_with([washer]).replace(right, wrong))
+  reply = answer(desk(), one_washer.json().replace(right, wrong))
   expect reply.starts_with(`{"status":"bad_request","id":"q1",`) and reply.contains(place)
 }
 
 test "bananas aren't quoted as tin when a spreadsheet has turned 0803.90 into 803.9" {
   tin = tariff.parse(`{"entries":[{"code":"80","from":"2020-01-01","rate":{"percent":5}}]}`)
-  reply = answer(tin, request_with([washer.replace("8450", "803.9")]))
+  reply = answer(tin, one_washer.json().replace("8450", "803.9"))
   expect reply.starts_with(`{"status":"bad_request"`) and reply.contains("lines[0].code")
 }
 
 test "a request has from one to a hundred lines" {
   (count, status) = each((0, "bad_request"), (100, "quoted"), (101, "bad_request"))
-  sent = request_with(List.filled(count, washer)).pad_end(max_datagram_size)
+  sent =
+    Shipment { ..one_washer, lines: List.filled(count, washer) }.json().pad_end(max_datagram_size)
   expect answer(desk(), sent).starts_with("\{\"status\":\"{status}\"")
 }
 
 test "a long reply is sent only to a request that's padded to a third of its size" {
   wordy = desk("x".repeat(2000))
-  sent = request_with([washer])
+  sent = one_washer.json()
   notice = json.parse(answer(wordy, sent))
   expect notice.at("status").text() == "needs_padding" and notice.at("id").text() == "q1"
   size = notice.at("pad_to").int()
@@ -105,14 +100,15 @@ test "wherever a datagram breaks off, padding it as asked gets its real reply" (
 test "what isn't a request gets no reply, and nor does one of the server's own replies" {
   expect reply_to(desk(), each("", "\{}", "GET / HTTP/1.1".pad_end(500))) is none
   cut_off = `{"lines":[{`
-  sent = each(request_with([washer]), request_with([]), cut_off.pad_end(20), cut_off.pad_end(500))
+  no_lines = Shipment { ..one_washer, lines: [] }
+  sent = each(one_washer.json(), no_lines.json(), cut_off.pad_end(20), cut_off.pad_end(500))
   expect reply_to(desk(), answer(desk(), sent).pad_end(500)) is none
   expect answer(desk(), sent) != ""
 }
 
 test "a bad request is refused as long as it has its lines or its freight" {
   misspelled = each(`"lines"`, `"freight"`)
-  sent = request_with([washer]).replace(misspelled, `"oops"`).replace(":", each(":", " :\n"))
+  sent = one_washer.json().replace(misspelled, `"oops"`).replace(":", each(":", " :\n"))
   expect answer(desk(), sent).starts_with(`{"status":"bad_request","id":"q1",`)
 }
 
@@ -166,7 +162,7 @@ test "a request that's forged in another server's name draws at most two replies
 ) {
   id = json.quote(each("q1", "lines", `"lines":`, `"freight":`))
   code = each("8450", "0803", "not a code")
-  forged = request_with([washer.replace("8450", code)]).replace(`"q1"`, id)
+  forged = one_washer.json().replace("8450", code).replace(`"q1"`, id)
   first = reply_to(desk(), forged) else panic("a request is answered")
   second = reply_to(desk(), stranger.answer(first)) else return
   expect reply_to(desk(), stranger.answer(second)) is none
@@ -207,7 +203,7 @@ test "a damaged request gets no long reply, and can't set two servers answering 
   removed: u8,
   inserted: List<u8>,
 ) {
-  whole = request_with([washer]).into_bytes()
+  whole = one_washer.json().into_bytes()
   sent = concat([whole.first_items(at), inserted, whole[min(Int(at) + removed, whole.size)..]])
   reply = reply_to(desk(), sent) else ""
   expect reply.size <= 3 * sent.size
@@ -218,12 +214,11 @@ const mark: [u8] = [0xef, 0xbb, 0xbf]
 
 test "a request is answered after one byte-order mark, but not after two, and a reply never is" {
   ceramics = tariff.parse(samples.tariff_with())
-  sinks = `{"code":"6910","value":{"amount":10000,"currency":"AED"},"kg":100,"origin":"DE"}`
   (code, start) = each(
     ("6910", `{"status":"quoted","id":"q1","duty":500.00,`),
     ("691", `{"status":"bad_request","id":"q1",`),
   )
-  sent = request_with([sinks.replace("6910", code)], freight: 0)
+  sent = Shipment { id: "q1", lines: [goods(code)] }.json()
   reply = answer(ceramics, sent)
   expect reply.starts_with(start)
   expect reply_to(ceramics, concat([mark, sent])) == reply
@@ -234,7 +229,7 @@ test "a request is answered after one byte-order mark, but not after two, and a 
 // The datagram is a request up to some byte, so some are too small for a reply or need padding.
 test "a byte-order mark counts for just as much as three spaces of padding" (ending: List<u8>) {
   wordy = desk("x".repeat(each(1, 2000)))
-  whole = each("", "\r\n") + each(request_with([washer]), `{"lines":[{"code":"84\u0035"}]}`)
+  whole = each("", "\r\n") + each(one_washer.json(), `{"lines":[{"code":"84\u0035"}]}`)
   for size in 1..=whole.size {
     sent = concat([whole.bytes[..size], ending])
     expect reply_to(wordy, concat([mark, sent])) == reply_to(wordy, concat([sent, "   "]))
@@ -243,7 +238,8 @@ test "a byte-order mark counts for just as much as three spaces of padding" (end
 }
 
 test "descriptions are left out if a quote wouldn't fit in a datagram with them" {
-  sent = request_with(List.filled(100, washer)).pad_end(max_datagram_size)
+  sent =
+    Shipment { ..one_washer, lines: List.filled(100, washer) }.json().pad_end(max_datagram_size)
   expect answer(desk("x".repeat(400)), sent).count("description") == 100
   reply = answer(desk("x".repeat(500)), sent)
   expect reply.starts_with(`{"status":"quoted"`) and not reply.contains("description")
@@ -325,7 +321,7 @@ test "a hundred of any line or problem get a reply that fits, and only origin ma
 }
 
 test "a quote may fill a datagram without its descriptions, but is too long with one more byte" {
-  var quoted = quote.quote(desk(), json.decode<Request>(request_with([washer])))
+  var quoted = quote.quote(desk(), json.decode<Request>(one_washer.json()))
   paid = surcharges.PaidSurcharge { name: "tiles", rate: :percent(1), amount: 0 }
   var bare = copy quoted
   bare.lines[0].entry.description = none
@@ -354,12 +350,9 @@ test "README's example is charged by a rate, a minimum and an exemption" {
   expect reply.at("duty").json() == "1208.60"
 }
 
-fn asks_for(longer_code: Str) -> Text {
-  "[\{\"problem\":\"code_too_short\",\"line\":1,\"longer_codes\":[\"{longer_code}\"],\"more\":0}]"
-}
-
 test "whisky isn't quoted at its chapter's rate when 22 is filled out with zeros" {
-  expect ask_about(sample_tariff, each("22", "2200", "2200.00", "220000000000")) == asks_for("2208")
+  expect ask_about(sample_tariff, each("22", "2200", "2200.00", "220000000000"))
+    == asks_for(["2208"])
 }
 
 test "a padded code is quoted if what's left would be, and keeps the digits that were sent" {
@@ -373,12 +366,12 @@ test "only whole pairs of zeros at the end are padding" {
 }
 
 test "a padded code with no entry has the problem of what's left" {
-  expect ask_about(sample_tariff, "2402.00") == asks_for("240220")
-  expect ask_about(sample_tariff, each("00", "0000")) == `[{"problem":"no_entry","line":1}]`
+  expect ask_about(sample_tariff, "2402.00") == asks_for(["240220"])
+  expect ask_about(sample_tariff, each("00", "0000")) == no_entry
 }
 
 test "a padded code is asked about only while another rate is in force" {
-  expect ask_about(sample_tariff, "7200.00") == asks_for("7214")
+  expect ask_about(sample_tariff, "7200.00") == asks_for(["7214"])
   expect ask_about(sample_tariff, "7200.00", date: "2027-07-01") == "720000 pays 500.00 under 72"
 }
 
@@ -390,7 +383,7 @@ const beer_tariff = `
 test "zeros that an entry lists aren't padding" {
   expect ask_about(beer_tariff, "2203.00") == "220300 pays 5000.00 under 220300"
   expect ask_about(beer_tariff, "2203.00.00") == "22030000 pays 5000.00 under 220300"
-  expect ask_about(beer_tariff, "2203") == asks_for("220300")
+  expect ask_about(beer_tariff, "2203") == asks_for(["220300"])
 }
 
 const pump_tariff = `
@@ -399,7 +392,7 @@ const pump_tariff = `
   `
 
 test "a padded code is asked about if some of its goods would be exempt" {
-  expect ask_about(pump_tariff, "8413.00.00", "SA") == asks_for("841370")
+  expect ask_about(pump_tariff, "8413.00.00", "SA") == asks_for(["841370"])
   expect ask_about(pump_tariff, "8413.00.00", "GB") == "84130000 pays 500.00 under 84"
 }
 
@@ -420,11 +413,11 @@ test "a listing counts on the days when it's in force, whatever an exemption's o
                     "origins":["SA"],"documents":["permit"],"max_consignment_value":1}]}
     `
   (date, expected): (Str, Text) = each(
-    ("2026-12-31", asks_for("2208")),
+    ("2026-12-31", asks_for(["2208"])),
     ("2027-01-02", "220000 pays 500.00 under 2200"),
-    ("2027-01-03", asks_for("2208")),
+    ("2027-01-03", asks_for(["2208"])),
     ("2027-01-04", "220000 pays 500.00 under 22"),
-    ("2027-01-06", asks_for("2208")),
+    ("2027-01-06", asks_for(["2208"])),
   )
   expect ask_about(listed, "2200.00", "GB", date) == expected
 }

@@ -1,6 +1,8 @@
 import json { quote }
-import ./samples { ask_about, ending, tariff_with, verdict }
-import ./worlds { Day, Origin, Span, names_if_any, object }
+import ./helpers/clerk { ask_about }
+import ./helpers/samples { ending, tariff_with, verdict }
+import ./worlds { Day, Origin, Span }
+import ./helpers/json_text { array, names_if_any, object }
 
 const india =
   `{"name":"india","from":"2020-01-01","codes":["69"],"origins":["IN"],"rate":{"percent":2}}`
@@ -114,7 +116,7 @@ test "a tariff is refused just when some goods come under one name twice on a da
   for grant in offered {
     grants.push(grant)
     items = List.filled_by(grants.size, i => grants[i].json(i, has_rate: list == "preferences"))
-    told = verdict(object([("entries", "[]"), (list, worlds.array(items))]))
+    told = verdict(object([("entries", "[]"), (list, array(items))]))
     refusals = true_refusals(grants, list)
     if refusals.is_empty() {
       expect told == "ok"

@@ -1,4 +1,4 @@
-import ./samples { verdict }
+import ./helpers/samples { verdict }
 
 fn with_entries(entries: [Str]) -> Text { verdict(`{"entries":[` + entries.join(",") + "]}") }
 

@@ -1,6 +1,6 @@
 import ./money { Figure }
 import ./request { Kilograms }
-import ./samples { cash, code, day }
+import ./helpers/samples { cash, code, day }
 
 fn line(dirhams: Figure, kg: Kilograms) -> Line {
   Line { code: code("84"), value: cash(dirhams), kg, origin: "CN", quantity: none }

@@ -1,6 +1,7 @@
 // Small made-up tariffs and requests for model.tests, and their JSON. Each thing has few values, so
 // that generated ones often meet.
 import json { quote }
+import ./helpers/json_text { array, decimal, names_if_any, object }
 
 pub type Day = Int where 1 <= it <= 3
 pub type Small = Int where 1 <= it <= 5_000_000
@@ -161,25 +162,6 @@ pub fn World.listed_reliefs(self) -> List<Relief> {
 
 pub fn World.listed_offers(self) -> List<Offer> {
   @offers.filter(offer => offer.conditions.has_conditions())
-}
-
-// Writes 1234 with two places as 12.34.
-pub fn decimal(units: Int, places: Int) -> Text {
-  if places == 0 { return "{units}" }
-  one = 10.pow(places)
-  "{units / one}.{(units % one).zero_pad(places)}"
-}
-
-// The members' values are JSON already. One that's none is left out.
-pub fn object(members: [(Str, Text?)]) -> Text {
-  written = members.filter_map(((name, value)) => value.map(text => "{quote(name)}:{text}"))
-  "\{{written.join(",")}}"
-}
-
-pub fn array(items: [Text]) -> Text { "[{items.join(",")}]" }
-
-pub fn names_if_any(names: [Str]) -> Text? {
-  if names.is_empty() { none } else { array(names.map(name => quote(name))) }
 }
 
 pub fn date(day: Day) -> Text { quote("2027-01-0{day}") }
