@@ -1,11 +1,10 @@
 import ./helpers/clerk { ask_about }
-import ./helpers/samples { tariff_with, verdict }
+import ./helpers/tariffs { tariff_with, tiles, verdict }
 
-const tiles = `{"name":"tiles","from":"2020-01-01","codes":["6907"],"origins":["CN","GB"],"rate":{"percent":23.5}}`
-const relief = `{"name":"relief","from":"2020-01-01","origins":["CN","GB"]}`
+const relief = `{"name":"relief","from":"2020-01-01","origins":["CN","IN"]}`
 
 test "tiles don't escape their surcharge by coming from UK" {
-  desk = tariff_with(surcharges: [tiles])
+  desk = tariff_with(surcharges: [tiles.replace("IN", "GB")])
   expect ask_about(desk, "6907.22", "GB") == "690722 pays 2850.00 under 69"
   expect ask_about(desk, "6907.22", "XK") == "690722 pays 500.00 under 69"
   told = ask_about(desk, "6907.22", each("UK", "EU", "ZZ"))
@@ -13,10 +12,10 @@ test "tiles don't escape their surcharge by coming from UK" {
 }
 
 test "a tariff that lists EU is refused" {
-  for_europe = tiles.replace("GB", "EU")
+  for_europe = tiles.replace("IN", "EU")
   expect verdict(tariff_with(surcharges: [for_europe])).contains("surcharges[0].origins[1]")
   expect verdict(tariff_with(preferences: [for_europe])).contains("preferences[0].origins[1]")
-  expect verdict(tariff_with(exemptions: [relief.replace("GB", "EU")]))
+  expect verdict(tariff_with(exemptions: [relief.replace("IN", "EU")]))
     .contains("exemptions[0].origins[1]")
 }
 
@@ -52,9 +51,9 @@ test "a request and each list of a tariff take just the 250 origins" {
     }
 
     for (list, desk) in [
-      ("exemptions", tariff_with(exemptions: [relief.replace("GB", origin)])),
-      ("preferences", tariff_with(preferences: [tiles.replace("GB", origin)])),
-      ("surcharges", tariff_with(surcharges: [tiles.replace("GB", origin)])),
+      ("exemptions", tariff_with(exemptions: [relief.replace("IN", origin)])),
+      ("preferences", tariff_with(preferences: [tiles.replace("IN", origin)])),
+      ("surcharges", tariff_with(surcharges: [tiles.replace("IN", origin)])),
     ] {
       expect if real.has(origin) {
         verdict(desk) == "ok"

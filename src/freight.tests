@@ -1,8 +1,7 @@
 // Lines whose price includes freight, from the request's JSON to the reply's.
 import json
 import ./helpers/clerk { Shipment, goods, marked }
-
-const sample_tariff: [u8] = embed "../examples/tariff.json"
+import ./helpers/tariffs { sample_tariff }
 
 const whisky = goods("2208.30", dirhams: 10_000, kg: 500)
 const washers = goods("8450.11", dirhams: 10_000, kg: 500)
@@ -20,23 +19,20 @@ fn duties(reply: Str) -> Text {
 }
 
 test "a marked line gets no freight, and the other gets it all" {
-  reply = Shipment { lines: [marked(whisky), washers], freight: "1000" }.reply(sample_tariff)
+  reply = Shipment { lines: [marked(whisky), washers], freight: "1000" }.reply()
   expect column(reply, "freight") == "0.00 1000.00"
   expect duties(reply) == "5000.00 + 550.00 = 5550.00"
 }
 
 test "a mark of false is the same as none" {
-  reply =
-    Shipment { lines: [marked(whisky, "false"), washers], freight: "1000" }.reply(sample_tariff)
+  reply = Shipment { lines: [marked(whisky, "false"), washers], freight: "1000" }.reply()
   expect column(reply, "freight") == "500.00 500.00"
   expect duties(reply) == "5250.00 + 525.00 = 5775.00"
-  expect reply == Shipment { lines: [whisky, washers], freight: "1000" }.reply(sample_tariff)
+  expect reply == Shipment { lines: [whisky, washers], freight: "1000" }.reply()
 }
 
 test "a marked line still gets its share of insurance" {
-  reply = Shipment { lines: [marked(whisky), washers], freight: "1000", insurance: "200" }.reply(
-    sample_tariff
-  )
+  reply = Shipment { lines: [marked(whisky), washers], freight: "1000", insurance: "200" }.reply()
   expect column(reply, "insurance") == "100.00 100.00"
   expect column(reply, "total") == "10100.00 11100.00"
   expect duties(reply) == "5050.00 + 555.00 = 5605.00"
@@ -48,16 +44,14 @@ test "freight that's shared by value leaves out a marked line's" {
     marked(goods("8450.11", dirhams: 5000, kg: 10)),
     goods("8450.11", dirhams: 2000, kg: 10),
   ]
-  reply = Shipment { lines, freight: "100", freight_currency: "USD", freight_by: "value" }.reply(
-    sample_tariff
-  )
+  reply = Shipment { lines, freight: "100", freight_currency: "USD", freight_by: "value" }.reply()
   expect column(reply, "freight") == "122.42 0.00 244.83"
   expect duties(reply) == "56.12 + 250.00 + 112.24 = 418.36"
 }
 
 test "a marked line gets no spare fils, though it comes first" {
   line = goods("8450.11", dirhams: 1000, kg: 10)
-  reply = Shipment { lines: [marked(line), line, line, line], freight: "100" }.reply(sample_tariff)
+  reply = Shipment { lines: [marked(line), line, line, line], freight: "100" }.reply()
   expect column(reply, "freight") == "0.00 33.34 33.33 33.33"
   expect duties(reply) == "50.00 + 51.67 + 51.67 + 51.67 = 205.01"
 }
@@ -68,24 +62,21 @@ test "a marked line's weight is still used for a rate per kg" {
     goods("8450.11", dirhams: 1000, kg: 30),
     marked(goods("2208.30", dirhams: 400, kg: 20)),
   ]
-  reply = Shipment { lines, freight: "300" }.reply(sample_tariff)
+  reply = Shipment { lines, freight: "300" }.reply()
   expect column(reply, "freight") == "0.00 300.00 0.00"
   expect duties(reply) == "217.50 + 65.00 + 200.00 = 482.50"
 }
 
 test "a mark has to be true or false" {
   mark = each("null", `"yes"`, `"true"`, "1", "0", "[true]", `{}`)
-  reply = Shipment { lines: [marked(whisky, mark), washers], freight: "1000" }.reply(sample_tariff)
+  reply = Shipment { lines: [marked(whisky, mark), washers], freight: "1000" }.reply()
   expect reply.starts_with(`{"status":"bad_request"`)
     and reply.contains("lines[0].freight_included")
 }
 
 test "a marked line needs its weight" {
-  reply = Shipment {
-    lines: [marked(whisky).replace(`"kg":500,`, ""), washers],
-    freight: "1000",
-  }.reply(sample_tariff)
-
+  weightless = marked(whisky).replace(`"kg":500,`, "")
+  reply = Shipment { lines: [weightless, washers], freight: "1000" }.reply()
   expect reply.starts_with(`{"status":"bad_request"`) and reply.contains("lines[0].kg")
 }
 
@@ -96,14 +87,13 @@ fn refused_as(problem: Str) -> Text {
 test "freight is neither dropped nor charged if every line is marked" {
   lines = List.filled(each(1, 100), marked(whisky))
   sent = Shipment { lines, freight: each("0.01", "1000"), freight_by: each("weight", "value") }
-  expect sent.reply(sample_tariff) == refused_as("no_line_for_freight")
+  expect sent.reply() == refused_as("no_line_for_freight")
 }
 
 test "having no line for freight is reported after a problem with an amount, and before a code's" {
   bananas = Shipment { lines: [marked(goods("0803.90", dirhams: 1000, kg: 10))], freight: "1000" }
-  expect bananas.reply(sample_tariff) == refused_as("no_line_for_freight")
-  expect Shipment { ..bananas, freight: "100000000000" }.reply(sample_tariff)
-    == refused_as("too_large")
+  expect bananas.reply() == refused_as("no_line_for_freight")
+  expect Shipment { ..bananas, freight: "100000000000" }.reply() == refused_as("too_large")
 }
 
 test "every line may be marked if the freight comes to nothing" {

@@ -2,6 +2,7 @@
 import tasks
 import server/scenarios { checkpoint, run_command, send_sigterm, udp_connect_to, write_bytes }
 import ./helpers/clerk { Shipment, goods }
+import ./helpers/tariffs { tiles }
 
 with scenarios
 
@@ -101,7 +102,6 @@ test "the server doesn't start without a tariff that it can read" {
 }
 
 test "the server doesn't start with a preference or a surcharge that's unclear" {
-  tiles = `{"name":"tiles","from":"2020-01-01","codes":["6907"],"origins":["CN","IN"],"rate":{"percent":23.5}}`
   raised = tiles.replace("2020-01-01", "2027-01-07").replace("23.5", "30")
   (list, items, told): (Str, Text, Str) = each(
     ("surcharges", "{tiles},{raised}", "tiles"),

@@ -3,7 +3,7 @@
 import json { quote }
 import ./helpers/json_text { array, decimal, object }
 import ./protocol
-import ./helpers/samples { verdict }
+import ./helpers/tariffs { verdict }
 import ./tariff
 import ./worlds { Cash, Extra, Item, Levy, Listed, Relief, Rule, World }
 

@@ -1,6 +1,7 @@
 // Preferences and surcharges, from the tariff's JSON to the reply's. The rates are made up.
 import json
 import ./helpers/clerk { Shipment, asks_for, goods }
+import ./helpers/tariffs { ending, entry_for, tariff_with, tiles }
 
 const india = `
   {"name":"india","from":"2020-01-01","codes":["69","72"],"origins":["IN"],
@@ -9,10 +10,6 @@ const india = `
 const india_steel = `
   {"name":"india-steel","from":"2020-01-01","codes":["7214"],"origins":["IN"],
    "documents":["origin-certificate"],"rate":{"per_kg":0.5}}
-  `
-const tiles = `
-  {"name":"tiles","from":"2020-01-01","codes":["6907"],"origins":["CN","IN"],
-   "rate":{"percent":23.5}}
   `
 const tiles_area = `
   {"name":"tiles-area","from":"2027-01-01","codes":["6907.21"],"origins":["CN"],
@@ -28,16 +25,14 @@ data Desk {
 }
 
 fn Desk.json(self) -> Text {
-  in_2020 = `"from":"2020-01-01","through":"2020-12-31","rate":{"percent":9}`
-  lapsed = @lapsed_code.map(code => "\{\"code\":\"{code}\",{in_2020}},") else ""
-  """
-    \{"entries":[{lapsed}
-      \{"code":"69","from":"2020-01-01","rate":\{"percent":5}},
-      \{"code":"72","from":"2020-01-01","rate":{@steel_rate},"minimum":{@steel_minimum}}],
-     "exemptions":[\{"name":"factory","from":"2020-01-01","documents":["factory-licence"]}],
-     "preferences":[{@preferences.join(",")}],
-     "surcharges":[{@surcharges.join(",")}]}
-    """
+  lapsed = @lapsed_code.map(code => ending(entry_for(code, `{"percent":9}`), "2020-12-31"))
+  tariff_with(
+    entries: if lapsed is some(entry) { [entry] } else { [] },
+    exemptions: [`{"name":"factory","from":"2020-01-01","documents":["factory-licence"]}`],
+    preferences: @preferences,
+    surcharges: @surcharges,
+    steel: entry_for("72", @steel_rate, @steel_minimum),
+  )
 }
 
 const certificate = `{"kind":"origin-certificate"}`
@@ -199,7 +194,7 @@ test "a percentage is of the customs value, and each surcharge is rounded by its
 }
 
 test "a surcharge's new rate takes over on the day after the old one ends" {
-  ended = tiles.replace(`"codes"`, `"through":"2027-01-06","codes"`)
+  ended = ending(tiles, "2027-01-06")
   raised = tiles.replace("2020-01-01", "2027-01-07").replace("23.5", "30")
   changed = Desk { surcharges: [ended, tiles_area, raised] }
   expect changed.ask(goods("6907.22", "CN")) == "3500.00 by rate, with tiles 3000.00"

@@ -3,6 +3,7 @@ import ./entries
 import ./money
 import ./helpers/clerk { Shipment, ask_about, asks_for, goods, no_entry }
 import ./helpers/samples
+import ./helpers/tariffs { sample_tariff, tariff_with }
 import ./surcharges
 import ./valuation
 
@@ -213,7 +214,7 @@ test "a damaged request gets no long reply, and can't set two servers answering 
 const mark: [u8] = [0xef, 0xbb, 0xbf]
 
 test "a request is answered after one byte-order mark, but not after two, and a reply never is" {
-  ceramics = tariff.parse(samples.tariff_with())
+  ceramics = tariff.parse(tariff_with())
   (code, start) = each(
     ("6910", `{"status":"quoted","id":"q1","duty":500.00,`),
     ("691", `{"status":"bad_request","id":"q1",`),
@@ -334,7 +335,6 @@ test "a quote may fill a datagram without its descriptions, but is too long with
     == "\{\"status\":\"not_quoted\",\"id\":\"{id}x\",\"problems\":[\{\"problem\":\"too_long\"}]}\n"
 }
 
-const sample_tariff: [u8] = embed "../examples/tariff.json"
 const sample_request: [u8] = embed "../examples/request.json"
 
 // The washers are worth 4100.00, with 44.07 of freight and 27.95 of insurance, and pay 5% of that.

@@ -1,11 +1,8 @@
 import json { quote }
 import ./helpers/clerk { ask_about }
-import ./helpers/samples { ending, tariff_with, verdict }
+import ./helpers/tariffs { ending, india, tariff_with, verdict }
 import ./worlds { Day, Origin, Span }
 import ./helpers/json_text { array, names_if_any, object }
-
-const india =
-  `{"name":"india","from":"2020-01-01","codes":["69"],"origins":["IN"],"rate":{"percent":2}}`
 
 const raised = india.replace("2020", "2027").replace(":2}", ":4}")
 
@@ -38,8 +35,8 @@ test "one name may have rates for different goods or origins, and an exemption t
   asia = india.replace("india", "asia")
   steel = asia.replace("69", "72").replace(":2}", ":3}")
   lanka = asia.replace("IN", "LK").replace(":2}", ":1}")
-  tiles = `{"name":"asia","from":"2020-01-01","codes":["6907"],"origins":["IN"]}`
-  desk = tariff_with(exemptions: [tiles], preferences: [asia, steel, lanka])
+  waived = `{"name":"asia","from":"2020-01-01","codes":["6907"],"origins":["IN"]}`
+  desk = tariff_with(exemptions: [waived], preferences: [asia, steel, lanka])
   expect ask_about(desk, "6910", "IN") == "6910 pays 200.00 under 69"
   expect ask_about(desk, "7214", "IN") == "7214 pays 300.00 under 72"
   expect ask_about(desk, "6907", "IN") == "6907 pays 0.00 under 69, exempt as asia"

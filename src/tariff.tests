@@ -1,4 +1,4 @@
-import ./helpers/samples { verdict }
+import ./helpers/tariffs { ending, tiles, verdict }
 
 fn with_entries(entries: [Str]) -> Text { verdict(`{"entries":[` + entries.join(",") + "]}") }
 
@@ -118,25 +118,22 @@ fn with_surcharges(surcharges: [Str]) -> Text {
   verdict(`{"entries":[],"surcharges":[` + surcharges.join(",") + "]}")
 }
 
-const tiles = `
-  {"name":"tiles","from":"2020-01-01","through":"2027-01-06","codes":["6907"],"origins":["CN"],
-   "rate":{"percent":23.5}}
-  `
+const old_tiles = ending(tiles, "2027-01-06")
 
 test "two surcharges with one name can't share a day, even for different goods" {
-  next = tiles.replace("2027-01-06", "2027-12-31").replace("6907", each("6907", "72"))
-  other = tiles.replace("tiles", "tiles-area")
-  expect with_surcharges([next.replace("2020-01-01", "2027-01-07"), other, tiles]) == "ok"
-  expect with_surcharges([next.replace("2020-01-01", "2027-01-06"), other, tiles])
+  next = old_tiles.replace("2027-01-06", "2027-12-31").replace("6907", each("6907", "72"))
+  other = old_tiles.replace("tiles", "tiles-area")
+  expect with_surcharges([next.replace("2020-01-01", "2027-01-07"), other, old_tiles]) == "ok"
+  expect with_surcharges([next.replace("2020-01-01", "2027-01-06"), other, old_tiles])
     == "two surcharges named tiles are in force on 2027-01-06"
 }
 
 test "a surcharge has just its own fields, and none is null or empty" {
   (right, wrong) = each(
-    (`"origins":["CN"],`, ""),
+    (`"origins":["CN","IN"],`, ""),
     (`"codes":["6907"],`, ""),
-    (`["CN"]`, "[]"),
-    (`["CN"]`, "null"),
+    (`["CN","IN"]`, "[]"),
+    (`["CN","IN"]`, "null"),
     (`["6907"]`, "[]"),
     (`["6907"]`, "null"),
     (`"2027-01-06"`, "null"),
@@ -145,5 +142,5 @@ test "a surcharge has just its own fields, and none is null or empty" {
     (`"rate"`, `"documents":["permit"],"rate"`),
     (`"rate"`, `"max_consignment_value":1,"rate"`),
   )
-  expect with_surcharges([tiles.replace(right, wrong)]).contains("surcharges[0]")
+  expect with_surcharges([old_tiles.replace(right, wrong)]).contains("surcharges[0]")
 }

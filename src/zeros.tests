@@ -1,11 +1,5 @@
 import ./helpers/clerk { ask_about }
-import ./helpers/samples { ending, tariff_with, verdict }
-
-const tiles = `{"name":"tiles","from":"2020-01-01","codes":["6907"],"origins":["CN","GB"],"rate":{"percent":23.5}}`
-
-fn entry_for(code: Str, percent: Int = 5) -> Text {
-  "\{\"code\":\"{code}\",\"from\":\"2020-01-01\",\"rate\":\{\"percent\":{percent}}}"
-}
+import ./helpers/tariffs { ending, entry_for, india, tariff_with, tiles, verdict }
 
 fn refusal_of(item: Str, digits: Str) -> Text {
   "the {item} lists {digits}, which no entry has, so take the zeros off or give the code an entry"
@@ -18,10 +12,10 @@ test "a surcharge on a padded code is refused, even if a shorter or a longer cod
 }
 
 test "a preference or an exemption on a padded code is refused" {
-  india = `{"name":"india","from":"2020-01-01","codes":["6900"],"origins":["IN"]}`
-  expect verdict(tariff_with(exemptions: [india], surcharges: [tiles]))
+  at_two = india.replace("69", "6900")
+  waived = at_two.replace(`,"rate":{"percent":2}`, "")
+  expect verdict(tariff_with(exemptions: [waived], surcharges: [tiles]))
     == refusal_of("exemption india", "6900")
-  at_two = india.replace("}", `,"rate":{"percent":2}}`)
   expect verdict(tariff_with(preferences: [at_two], surcharges: [tiles]))
     == refusal_of("preference india", "6900")
 }
@@ -29,7 +23,7 @@ test "a preference or an exemption on a padded code is refused" {
 test "a surcharge may list zeros that an entry has, even one that has lapsed" {
   beer =
     `{"name":"beer","from":"2020-01-01","codes":["2203.00"],"origins":["CN"],"rate":{"percent":10}}`
-  entry = entry_for("2203.00", 50)
+  entry = entry_for("2203.00", `{"percent":50}`)
   current = tariff_with([entry_for("22"), entry], surcharges: [beer])
   expect ask_about(current, "2203.00.00", "CN") == "22030000 pays 6000.00 under 220300"
   expect ask_about(current, "2203.00.00", "DE") == "22030000 pays 5000.00 under 220300"

@@ -3,6 +3,7 @@ import json { quote }
 import ../protocol
 import ../tariff
 import ./json_text { array, object }
+import ./tariffs { sample_tariff }
 
 fn money(amount: Str, currency: Str = "AED") -> Text {
   object([("amount", amount), ("currency", quote(currency))])
@@ -52,7 +53,7 @@ pub fn Shipment.json(self) -> Text {
   ])
 }
 
-pub fn Shipment.reply(self, tariff_file: [u8], pad_to: Int = 0) -> Text {
+pub fn Shipment.reply(self, tariff_file: [u8] = sample_tariff, pad_to: Int = 0) -> Text {
   protocol.reply_to(tariff.parse(tariff_file), @json().pad_end(pad_to)) else panic("no reply")
 }
 
