@@ -1,4 +1,5 @@
-import ./helpers/clerk { ask_about, asks_for, no_entry }
+import ./helpers/clerk { ask_about, asks_for, goods, no_entry }
+import ./helpers/desk { Desk, tiles_area }
 import ./helpers/tariffs { ending, entry_for, india, sample_tariff, tariff_with, tiles, verdict }
 
 fn refusal_of(item: Str, digits: Str) -> Text {
@@ -108,4 +109,22 @@ test "a listing counts on the days when it's in force, whatever an exemption's o
     ("2027-01-06", asks_for(["2208"])),
   )
   expect ask_about(listed, "2200.00", "GB", date) == expected
+}
+
+test "zeros that a surcharge or a preference lists aren't padding, while it's in force" {
+  listed = Desk {
+    surcharges: [tiles, tiles_area.replace("6907.21", "6907.00")],
+    lapsed_code: "6907.00",
+  }
+
+  expect listed.ask(goods("6907.00.00", "CN", m2: 400))
+    == "3350.00 by rate, with tiles 2350.00 tiles-area 500.00"
+
+  for_others = tiles_area.replace("6907.21", "6900").replace("CN", "ES")
+  chapter = each(
+    Desk { surcharges: [tiles, for_others], lapsed_code: "6900" },
+    Desk { preferences: [for_others], surcharges: [tiles], lapsed_code: "6900" },
+  )
+  expect chapter.ask(goods("6900.00", "CN")) == "500.00 by rate"
+  expect chapter.ask(goods("6900.00", "CN"), "2026-12-31") == asks_for(["6907"])
 }

@@ -82,10 +82,15 @@ pub fn ask_about(
   "{quoted}, exempt as {line.at("exemption").text()}"
 }
 
-// The problems of a request whose only line has too short a code.
+// This and those below are the `problems` of a request whose only line can't be quoted.
 pub fn asks_for(longer_codes: [Text], more: Int = 0) -> Text {
   listed = array(longer_codes.map(code => quote(code)))
   "[\{\"problem\":\"code_too_short\",\"line\":1,\"longer_codes\":{listed},\"more\":{more}}]"
 }
 
+pub fn needs(unit: Str) -> Text {
+  "[\{\"problem\":\"needs_quantity\",\"line\":1,\"unit\":\"{unit}\"}]"
+}
+
+pub const too_large = `[{"problem":"too_large","line":1}]`
 pub const no_entry = `[{"problem":"no_entry","line":1}]`
