@@ -1,8 +1,8 @@
 import json { quote }
 import ./helpers/clerk { ask_about }
-import ./helpers/tariffs { ending, india, tariff_with, verdict }
-import ./worlds { Day, Origin, Span }
+import ./helpers/few_values { Day, Origin, Period, date }
 import ./helpers/json_text { array, names_if_any, object }
+import ./helpers/tariffs { ending, india, tariff_with, verdict }
 
 const raised = india.replace("2020", "2027").replace(":2}", ":4}")
 
@@ -58,29 +58,29 @@ type FewGoods = List<Goods> where it.size <= 3
 type FewOrigins = List<Origin> where it.size <= 2
 
 // A preference or an exemption. An empty list is a condition that's left out.
-data Grant { is_gulf: Bool, span: Span, codes: FewGoods, origins: FewOrigins }
+data Grant { is_gulf: Bool, period: Period, codes: FewGoods, origins: FewOrigins }
 
 fn Grant.name(self) -> Text {
   if @is_gulf { "gulf" } else { "asia" }
 }
 
 fn Grant.reaches(self, goods: Goods, origin: Origin, day: Day) -> Bool {
-  @span.has(day)
+  @period.has(day)
     and (@codes.is_empty() or @codes.any(code => goods.digits.starts_with(code.digits)))
     and (@origins.is_empty() or @origins.has(origin))
 }
 
 // Each has a document, a ceiling and any rate of its own, since those don't keep two apart.
-fn Grant.json(self, place: Int, has_rate: Bool) -> Text {
+fn Grant.json(self, index: Int, has_rate: Bool) -> Text {
   object([
     ("name", quote(@name())),
-    ("from", worlds.date(@span.first else 1)),
-    ("through", @span.last.map(worlds.date)),
+    ("from", date(@period.first else 1)),
+    ("through", @period.last.map(date)),
     ("codes", names_if_any(@codes.map(code => code.digits))),
     ("origins", names_if_any(@origins.map(origin => origin.code))),
-    ("documents", names_if_any(["permit-{place}"])),
-    ("max_consignment_value", "{place}"),
-    ("rate", if has_rate { object([("percent", "{place}")]) } else { none }),
+    ("documents", names_if_any(["permit-{index}"])),
+    ("max_consignment_value", "{index}"),
+    ("rate", if has_rate { object([("percent", "{index}")]) } else { none }),
   ])
 }
 
