@@ -1,5 +1,7 @@
 import ./request { Document }
+import ./helpers/clerk { ask_about, asks_for }
 import ./helpers/samples { cash, code, day }
+import ./helpers/tariffs { tariff_with }
 
 fn medicine() -> Exemption {
   json.decode_strict<Exemption>(`
@@ -63,4 +65,14 @@ test "a short code is enough if another exemption covers all of it" {
   consignment = Consignment { date: day("2027-01-07"), customs_value: 100 }
   expect find([medicine(), any_goods], Line { ..tablets(), code: code("30") }, consignment)
     == any_goods
+}
+
+test "the first exemption that covers all of a code's goods is named" {
+  india = `{"name":"india","from":"2020-01-01","origins":["IN"]}`
+  sinks = `{"name":"sinks","from":"2020-01-01","codes":["6910"]}`
+  (first, second, named) = each((india, sinks, "india"), (sinks, india, "sinks"))
+  desk = tariff_with(exemptions: [first, second])
+  expect ask_about(desk, "6910", "IN") == "6910 pays 0.00 under 69, exempt as {named}"
+  expect ask_about(desk, "69", "IN") == "69 pays 0.00 under 69, exempt as india"
+  expect ask_about(desk, "69", "DE") == asks_for(["6910"])
 }

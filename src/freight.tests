@@ -1,22 +1,9 @@
 // Lines whose price includes freight, from the request's JSON to the reply's.
-import json
-import ./helpers/clerk { Shipment, goods, marked }
+import ./helpers/clerk { Shipment, column, duties, goods, marked }
 import ./helpers/tariffs { sample_tariff }
 
 const whisky = goods("2208.30", dirhams: 10_000, kg: 500)
 const washers = goods("8450.11", dirhams: 10_000, kg: 500)
-
-// Lists one figure of each line's customs value.
-fn column(reply: Str, figure: Str) -> Text {
-  quoted = json.parse(reply)
-  quoted.at("lines").items().map(line => line.at("customs_value").at(figure).json()).join(" ")
-}
-
-fn duties(reply: Str) -> Text {
-  quoted = json.parse(reply)
-  of_lines = quoted.at("lines").items().map(line => line.at("duty").json())
-  "{of_lines.join(" + ")} = {quoted.at("duty").json()}"
-}
 
 test "a marked line gets no freight, and the other gets it all" {
   reply = Shipment { lines: [marked(whisky), washers], freight: "1000" }.reply()

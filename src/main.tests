@@ -101,8 +101,9 @@ test "the server doesn't start without a tariff that it can read" {
   })
 }
 
-test "the server doesn't start with a preference or a surcharge that's unclear" {
+test "the server doesn't start with an exemption, a preference or a surcharge that's unclear" {
   raised = tiles.replace("2020-01-01", "2027-01-07").replace("23.5", "30")
+  gulf = `{"name":"gulf","from":"2020-01-01"}`
   (list, items, told): (Str, Text, Str) = each(
     ("surcharges", "{tiles},{raised}", "tiles"),
     ("surcharges", tiles.replace(`"origins":["CN","IN"],`, ""), "origins"),
@@ -110,6 +111,14 @@ test "the server doesn't start with a preference or a surcharge that's unclear" 
     ("surcharges", tiles.replace("6907", "6907.00"), "tiles lists 690700"),
     ("preferences", "{tiles},{raised}", "two preferences named tiles"),
     ("preferences", `{"name":"india","from":"2020-01-01","rate":{"percent":2}}`, "no conditions"),
+    ("surcharges", tiles.replace(`"codes":["6907"],`, ""), `"surcharges[0].codes": is needed`),
+    ("exemptions", tiles, "exemptions[0]"),
+    ("exemptions", gulf, "the exemption gulf has no conditions, so nothing would pay duty\n"),
+    (
+      "preferences",
+      gulf.replace("}", `,"rate":{"percent":2}}`),
+      "the preference gulf has no conditions\n",
+    ),
   )
   unclear = "\{\"entries\":[],\"{list}\":[{items}]}"
   scenarios.run(main, autostart: false, files: [("unclear.json", unclear)], () => {

@@ -227,6 +227,16 @@ test "a request is answered after one byte-order mark, but not after two, and a 
   expect reply_to(ceramics, concat([mark, reply])) is none
 }
 
+test "white space may come before a request, but not before its byte-order mark" {
+  ceramics = tariff.parse(tariff_with())
+  sent = Shipment { lines: [goods("6910")] }.json()
+  reply = answer(ceramics, sent)
+  expect reply.starts_with(`{"status":"quoted","duty":500.00,`)
+  expect reply_to(ceramics, concat([" \r\n\t", sent])) == reply
+  expect reply_to(ceramics, concat([mark, "\r\n", sent])) == reply
+  expect reply_to(ceramics, concat([" ", mark, sent])) is none
+}
+
 // The datagram is a request up to some byte, so some are too small for a reply or need padding.
 test "a byte-order mark counts for just as much as three spaces of padding" (ending: List<u8>) {
   wordy = desk("x".repeat(each(1, 2000)))

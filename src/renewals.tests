@@ -43,6 +43,22 @@ test "one name may have rates for different goods or origins, and an exemption t
   expect ask_about(desk, "6910", "LK") == "6910 pays 100.00 under 69"
 }
 
+test "a preference may repeat its own codes and origins, but not share a day with its namesake" {
+  renewed = `
+    {"name":"asia","from":"2027-01-07","codes":["69","6910","69"],"origins":["LK","LK"],
+     "rate":{"percent":1}}
+    `
+  ended = `
+    {"name":"asia","from":"2020-01-01","through":"2027-01-07","codes":["6907"],"rate":{"percent":3}}
+    `
+  expect verdict(tariff_with(preferences: [renewed, ended]))
+    == "two preferences named asia cover the same goods from one origin on 2027-01-07"
+
+  desk = tariff_with(preferences: [renewed.replace("01-07", "01-08"), ended])
+  expect ask_about(desk, "6907", "LK") == "6907 pays 300.00 under 69"
+  expect ask_about(desk, "6907", "LK", "2027-01-08") == "6907 pays 100.00 under 69"
+}
+
 table Goods        | digits: Str {
   chapter          | "69"
   heading          | "6907"

@@ -1,8 +1,8 @@
 // Surcharges, from the tariff's JSON to the reply's.
-import ./helpers/clerk { asks_for, goods, needs, too_large }
+import ./helpers/clerk { asks_for, goods, needs, summary, too_large }
 import ./helpers/desk {
   Desk, certificate, certified_india, india_at, india_steel, licence, on_china, per, ruinous,
-  summary, tiles_area, usual,
+  tiles_area, usual,
 }
 import ./helpers/tariffs { ending, tiles }
 

@@ -94,3 +94,31 @@ pub fn needs(unit: Str) -> Text {
 
 pub const too_large = `[{"problem":"too_large","line":1}]`
 pub const no_entry = `[{"problem":"no_entry","line":1}]`
+
+// Lists one figure of each line's customs value.
+pub fn column(reply: Str, figure: Str) -> Text {
+  quoted = json.parse(reply)
+  quoted.at("lines").items().map(line => line.at("customs_value").at(figure).json()).join(" ")
+}
+
+// Shows a quote's duties as a sum.
+pub fn duties(reply: Str) -> Text {
+  quoted = json.parse(reply)
+  of_lines = quoted.at("lines").items().map(line => line.at("duty").json())
+  "{of_lines.join(" + ")} = {quoted.at("duty").json()}"
+}
+
+// A quoted line's duty, and the reasons for it.
+pub fn summary(line: json.Node) -> Text {
+  var words = "{line.at("duty").json()} by {line.at("basis").text()}"
+  if line.get("exemption") is some(name) { words += ", exempt as {name.text()}" }
+  if line.get("preference") is some(used) { words += ", under {used.at("name").text()}" }
+  if line.get("surcharges") is some(paid) {
+    words += ", with"
+    for one in paid.items() {
+      words += " {one.at("name").text()} {one.at("amount").json()}"
+    }
+  }
+
+  words
+}

@@ -1,6 +1,6 @@
 // A tariff with an exemption, preferences and surcharges, for the tests of how they work together.
 import json
-import ./clerk { Shipment }
+import ./clerk { Shipment, summary }
 import ./tariffs { ending, entry_for, tariff_with, tiles }
 
 pub const certified_india = `
@@ -43,21 +43,6 @@ pub const licence = `{"kind":"factory-licence"}`
 
 pub fn Desk.reply(self, lines: [Text], date: Str = "2027-01-07", freight: Str = "0") -> Text {
   Shipment { lines, date, freight }.padded_reply(@json())
-}
-
-// A quoted line's duty, and the reasons for it.
-pub fn summary(line: json.Node) -> Text {
-  var words = "{line.at("duty").json()} by {line.at("basis").text()}"
-  if line.get("exemption") is some(name) { words += ", exempt as {name.text()}" }
-  if line.get("preference") is some(used) { words += ", under {used.at("name").text()}" }
-  if line.get("surcharges") is some(paid) {
-    words += ", with"
-    for one in paid.items() {
-      words += " {one.at("name").text()} {one.at("amount").json()}"
-    }
-  }
-
-  words
 }
 
 // Asks about one line, and returns its duty and the reasons for it, or else its problem.
