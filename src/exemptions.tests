@@ -1,4 +1,6 @@
-import ./request { Document }
+import json
+import ./money { Amount }
+import ./request { Document, Label }
 import ./helpers/clerk { ask_about, asks_for }
 import ./helpers/samples { cash, code, day }
 import ./helpers/tariffs { tariff_with }

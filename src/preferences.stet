@@ -3,15 +3,17 @@ import format
 import json { Json }
 import ./charge { Charge, Measures }
 import ./code { Code }
+import ./conditions { Conditional, Conditions, Consignment, are_met, is_settled }
 import ./entries { Basis, Duty, Entry }
-import ./exemptions { Consignment, Exemption }
 import ./problem { Reason }
 import ./request { Label, Line }
 
-// It's written like an exemption, with a rate beside the name, the dates and the conditions.
-pub data Preference is Json { like_exemption: format.Flat<Exemption>, rate: Charge }
+// In the tariff, its rate is written beside the fields of its conditions.
+pub data Preference is Json { inline_conditions: format.Flat<Conditions>, rate: Charge }
 
-pub fn Preference.terms(self) -> read Exemption { @like_exemption.value }
+pub Preference is Conditional {
+  fn conditions(self) -> read Conditions { @inline_conditions.value }
+}
 
 // What a quote says about the preference that a line was charged under.
 pub data UsedPreference is Json { name: Label, rate: Charge }
@@ -21,7 +23,7 @@ pub data BaseDuty { duty: Duty, preference: UsedPreference? }
 
 // Whether goods that are otherwise like the line's would meet every condition with this code.
 spec fn is_met(preference: Preference, code: Code, line: Line, consignment: Consignment) -> Bool {
-  exemptions.qualifies(preference.terms(), code.digits, line, consignment)
+  are_met(preference.conditions(), code.digits, line, consignment)
 }
 
 spec fn basis_under(rate: Charge, entry: Entry, measures: Measures) -> Basis {
@@ -69,7 +71,7 @@ pub spec fn is_lowest(
         and fils < entries.duty_at(entry.rate, entry, measures)
         and basis == basis_under(named.rate, entry, measures)
         and any i, preference in preferences {
-          preference.terms().name == named.name
+          preference.conditions().name == named.name
             and preference.rate == named.rate
             and is_met(preference, line.code, line, consignment)
             and every earlier in 0..i {
@@ -138,56 +140,15 @@ pub fn lowest_duty(
       measures,
     )
 
-    terms = preference.terms()
-    if not (terms.is_open_to(line, consignment) and terms.covers(line.code)) { continue }
+    if not preference.conditions().are_met_by(line, consignment) { continue }
     duty = preference.duty_on(entry, measures)
     if duty.amount < lowest.duty.amount {
-      used = UsedPreference { name: terms.name, rate: preference.rate }
+      used = UsedPreference { name: preference.conditions().name, rate: preference.rate }
       lowest = BaseDuty { duty, preference: used }
     }
   }
 
   lowest
-}
-
-// Whether the line would meet the same preferences, whatever digits were added to its code.
-pub spec fn is_settled(preferences: [Preference], line: Line, consignment: Consignment) -> Bool {
-  every preference in preferences {
-    every full: Code {
-      if full.digits.starts_with(line.code.digits) {
-        is_met(preference, full, line, consignment)
-          == is_met(preference, line.code, line, consignment)
-      }
-    }
-  }
-}
-
-// Whether the line would meet a preference with this longer code that it doesn't with its own.
-pub spec fn would_gain_one(
-  longer: Code,
-  preferences: [Preference],
-  line: Line,
-  consignment: Consignment,
-) -> Bool {
-  line.code.is_broader_than(longer) and any preference in preferences {
-    is_met(preference, longer, line, consignment)
-      and not is_met(preference, line.code, line, consignment)
-  }
-}
-
-// Returns the longer codes that would bring the line under a preference which it doesn't meet yet.
-pub fn longer_codes(preferences: [Preference], line: Line, consignment: Consignment) -> List<Code> {
-  claim result.is_empty() == is_settled(preferences, line, consignment)
-  claim every longer in result { would_gain_one(longer, preferences, line, consignment) }
-
-  preferences.flat_map(preference => {
-    terms = preference.terms()
-    if terms.is_open_to(line, consignment) and not terms.covers(line.code) {
-      terms.codes_narrower_than(line.code)
-    } else {
-      []
-    }
-  })
 }
 
 // Once a code is settled, more digits leave the same lowest duty.

@@ -3,9 +3,10 @@ import json { Json }
 import time { Date }
 import ./charge { Measures }
 import ./code { Code }
+import ./conditions { Consignment }
 import ./entries { Basis, Duty, Entry }
 import ./exchange
-import ./exemptions { Consignment }
+import ./exemptions
 import ./money { Aed, Amount }
 import ./preferences { BaseDuty, UsedPreference }
 import ./problem { LongerCodes, NotQuoted, Problem, Reason }
@@ -62,7 +63,7 @@ spec fn keeps_the_rules(
         and exemptions.is_first_met(name, tariff.exemptions, line, consignment)
     } else {
       exemptions.is_dutiable(tariff.exemptions, line, consignment)
-        and preferences.is_settled(tariff.preferences, line, consignment)
+        and conditions.is_settled(tariff.preferences, line, consignment)
         and preferences.is_lowest(
           base_fils, quoted.basis, quoted.preference, tariff.preferences, quoted.entry, line,
           consignment, measures,
@@ -94,7 +95,7 @@ spec fn justifies_asking(
     and every longer in asked.longer_codes {
       surcharges.would_gain_one(longer, tariff.surcharges, line, consignment.date)
         or (exemptions.is_dutiable(tariff.exemptions, line, consignment)
-          and preferences.would_gain_one(longer, tariff.preferences, line, consignment))
+          and conditions.would_gain_one(longer, tariff.preferences, line, consignment))
     }
 }
 
@@ -171,7 +172,7 @@ fn quote_line(
   exemption = exemptions.find(tariff.exemptions, meant, consignment)?.name
   var longer = surcharges.longer_codes(tariff.surcharges, meant, consignment.date)
   if exemption is none {
-    longer += preferences.longer_codes(tariff.preferences, meant, consignment)
+    longer += conditions.longer_codes(tariff.preferences, meant, consignment)
   }
 
   if not longer.is_empty() { fail :code_too_short(LongerCodes.of(longer)) }

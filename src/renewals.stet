@@ -3,40 +3,40 @@ part proofs/renewals
 
 import time { Date }
 import ./country { Country }
-import ./exemptions { Consignment, Exemption }
+import ./conditions { Conditions, Consignment, are_met }
 import ./period { Term }
 import ./request { Line }
 
-spec fn is_for_goods(terms: Exemption, digits: Str) -> Bool {
-  if terms.codes is some(codes) {
+spec fn is_for_goods(conditions: Conditions, digits: Str) -> Bool {
+  if conditions.codes is some(codes) {
     any code in codes { digits.starts_with(code.digits) }
   }
 }
 
-spec fn is_for_origin(terms: Exemption, origin: Str) -> Bool {
-  if terms.origins is some(origins) {
+spec fn is_for_origin(conditions: Conditions, origin: Str) -> Bool {
+  if conditions.origins is some(origins) {
     any listed in origins { listed == origin }
   }
 }
 
-spec fn share_goods(a: Exemption, b: Exemption) -> Bool {
+spec fn share_goods(a: Conditions, b: Conditions) -> Bool {
   any digits: Text { is_for_goods(a, digits) and is_for_goods(b, digits) }
 }
 
-spec fn share_origin(a: Exemption, b: Exemption) -> Bool {
+spec fn share_origin(a: Conditions, b: Conditions) -> Bool {
   any origin: Text { is_for_origin(a, origin) and is_for_origin(b, origin) }
 }
 
-spec fn share_day(a: Exemption, b: Exemption, date: Date) -> Bool {
+spec fn share_day(a: Conditions, b: Conditions, date: Date) -> Bool {
   period.is_within(date, a.from, a.through) and period.is_within(date, b.from, b.through)
 }
 
-spec fn overlap_on(a: Exemption, b: Exemption, date: Date) -> Bool {
+spec fn overlap_on(a: Conditions, b: Conditions, date: Date) -> Bool {
   a.name == b.name and share_origin(a, b) and share_goods(a, b) and share_day(a, b, date)
 }
 
 // Whether no name covers the same goods from the same origin twice on any day.
-pub spec fn has_one_a_day(listed: [Exemption]) -> Bool {
+pub spec fn has_one_a_day(listed: [Conditions]) -> Bool {
   every j in 0..listed.size {
     every i in 0..j {
       every date: Date { not overlap_on(listed[i], listed[j], date) }
@@ -44,17 +44,17 @@ pub spec fn has_one_a_day(listed: [Exemption]) -> Bool {
   }
 }
 
-spec fn lists(terms: Exemption, digits: Str) -> Bool {
-  if terms.codes is some(codes) {
+spec fn lists(conditions: Conditions, digits: Str) -> Bool {
+  if conditions.codes is some(codes) {
     any code in codes { code.digits == digits }
   } else {
     digits == ""
   }
 }
 
-spec fn lists_under(terms: Exemption, digits: Str) -> Bool {
+spec fn lists_under(conditions: Conditions, digits: Str) -> Bool {
   digits.size % 2 == 0
-    and if terms.codes is some(codes) {
+    and if conditions.codes is some(codes) {
       any code in codes { code.digits.starts_with(digits) }
     } else {
       digits == ""
@@ -68,11 +68,11 @@ spec fn are_distinct(places: [Size]) -> Bool {
 }
 
 // Whether `later` begins while `earlier` is in force, and has some of the same goods.
-spec fn cuts_into(later: Exemption, earlier: Exemption) -> Bool {
+spec fn cuts_into(later: Conditions, earlier: Conditions) -> Bool {
   period.is_within(later.from, earlier.from, earlier.through) and share_goods(earlier, later)
 }
 
-spec fn are_apart(listed: [read Exemption], places: [Size]) -> Bool {
+spec fn are_apart(listed: [read Conditions], places: [Size]) -> Bool {
   every j, later in listed {
     every i, earlier in listed {
       if i != j and places.has(i) and places.has(j) { not cuts_into(later, earlier) }
@@ -81,17 +81,17 @@ spec fn are_apart(listed: [read Exemption], places: [Size]) -> Bool {
 }
 
 // The digits of each of its codes. Leaving the codes out is like listing one that has no digits.
-fn own_digits(terms: Exemption) -> List<Str> {
-  claim every digits: Text { result.has(digits) == lists(terms, digits) }
+fn own_digits(conditions: Conditions) -> List<Str> {
+  claim every digits: Text { result.has(digits) == lists(conditions, digits) }
 
-  if terms.codes is some(codes) { codes.map(code => code.digits[..]) } else { [""] }
+  if conditions.codes is some(codes) { codes.map(code => code.digits[..]) } else { [""] }
 }
 
 // The digits of every code that covers one of its own, down to the one that has none.
-fn covering_digits(terms: Exemption) -> List<Str> {
-  claim every digits: Text { result.has(digits) == lists_under(terms, digits) }
+fn covering_digits(conditions: Conditions) -> List<Str> {
+  claim every digits: Text { result.has(digits) == lists_under(conditions, digits) }
 
-  if terms.codes is some(codes) { codes.flat_map(code => code.prefixes()) } else { [""] }
+  if conditions.codes is some(codes) { codes.flat_map(code => code.prefixes()) } else { [""] }
 }
 
 // The last day for which each code has been taken.
@@ -117,7 +117,7 @@ fn Taken.add(edit self, codes: [Str], last_day: Date) {
 }
 
 // Of those at these places, finds one that begins while another has some of the same goods.
-fn find_by_goods(listed: [read Exemption], places: [Size]) -> Size? {
+fn find_by_goods(listed: [read Conditions], places: [Size]) -> Size? {
   require every place in places { place < listed.size }
   proved require are_distinct(places)
   claim if result is some(j) {
@@ -154,47 +154,47 @@ fn find_by_goods(listed: [read Exemption], places: [Size]) -> Size? {
       every i in 0..j { not cuts_into(listed[sorted[j]], listed[sorted[i]]) }
     }
 
-    terms = listed[place]
-    own = own_digits(terms)
-    covering = covering_digits(terms)
-    prove every k in 0..at { listed[sorted[k]].from <= terms.from }
+    conditions = listed[place]
+    own = own_digits(conditions)
+    covering = covering_digits(conditions)
+    prove every k in 0..at { listed[sorted[k]].from <= conditions.from }
     prove every k in 0..at {
-      share_goods(listed[sorted[k]], terms)
-        == (lists_a_code_over(listed[sorted[k]], terms)
-          or lists_a_code_over(terms, listed[sorted[k]]))
+      share_goods(listed[sorted[k]], conditions)
+        == (lists_a_code_over(listed[sorted[k]], conditions)
+          or lists_a_code_over(conditions, listed[sorted[k]]))
     } by {
-      shared_goods_are_listed(listed[sorted[k]], terms)
+      shared_goods_are_listed(listed[sorted[k]], conditions)
     }
 
-    prove covering.any(digits => wholly_taken.has(digits, terms.from)) == any k in 0..at {
-      lists_a_code_over(listed[sorted[k]], terms)
-        and terms.from <= (listed[sorted[k]].through else end_of_time)
+    prove covering.any(digits => wholly_taken.has(digits, conditions.from)) == any k in 0..at {
+      lists_a_code_over(listed[sorted[k]], conditions)
+        and conditions.from <= (listed[sorted[k]].through else end_of_time)
     }
 
-    prove own.any(digits => partly_taken.has(digits, terms.from)) == any k in 0..at {
-      lists_a_code_over(terms, listed[sorted[k]])
-        and terms.from <= (listed[sorted[k]].through else end_of_time)
+    prove own.any(digits => partly_taken.has(digits, conditions.from)) == any k in 0..at {
+      lists_a_code_over(conditions, listed[sorted[k]])
+        and conditions.from <= (listed[sorted[k]].through else end_of_time)
     }
 
-    if covering.any(digits => wholly_taken.has(digits, terms.from))
-        or own.any(digits => partly_taken.has(digits, terms.from)) {
-      prove any k in 0..at { cuts_into(terms, listed[sorted[k]]) }
+    if covering.any(digits => wholly_taken.has(digits, conditions.from))
+        or own.any(digits => partly_taken.has(digits, conditions.from)) {
+      prove any k in 0..at { cuts_into(conditions, listed[sorted[k]]) }
       return place
     }
 
-    wholly_taken.add(own, terms.through else end_of_time)
-    partly_taken.add(covering, terms.through else end_of_time)
+    wholly_taken.add(own, conditions.through else end_of_time)
+    partly_taken.add(covering, conditions.through else end_of_time)
   }
 
   none
 }
 
-spec fn lists_origin(terms: Exemption, origin: Str) -> Bool {
-  terms.origins is not none and is_for_origin(terms, origin)
+spec fn lists_origin(conditions: Conditions, origin: Str) -> Bool {
+  conditions.origins is not none and is_for_origin(conditions, origin)
 }
 
 // Of those at these places, returns the ones that list each origin.
-fn places_by_origin(listed: [read Exemption], places: [Size]) -> Map<Text, List<Size>> {
+fn places_by_origin(listed: [read Conditions], places: [Size]) -> Map<Text, List<Size>> {
   require every place in places { place < listed.size }
   proved require are_distinct(places)
   claim every origin: Text {
@@ -237,7 +237,7 @@ fn add_place(edit groups: Map<Text, List<Size>>, origins: [Country], place: Size
 }
 
 // Like `find_by_goods`, but the two also have to share an origin.
-fn find_by_goods_and_origin(listed: [read Exemption], places: [Size]) -> Size? {
+fn find_by_goods_and_origin(listed: [read Conditions], places: [Size]) -> Size? {
   require every place in places { place < listed.size }
   proved require are_distinct(places)
   claim if result is some(j) {
@@ -294,21 +294,21 @@ fn find_by_goods_and_origin(listed: [read Exemption], places: [Size]) -> Size? {
   none
 }
 
-spec fn are_namesakes(listed: [read Exemption], group: [Size]) -> Bool {
+spec fn are_namesakes(listed: [read Conditions], group: [Size]) -> Bool {
   are_distinct(group) and every i in group {
     i < listed.size
       and every j in 0..listed.size { group.has(j) == (listed[j].name == listed[i].name) }
   }
 }
 
-fn places_by_name(listed: [read Exemption]) -> List<List<Size>> {
+fn places_by_name(listed: [read Conditions]) -> List<List<Size>> {
   claim every group in result { are_namesakes(listed, group) }
   claim every place in 0..listed.size {
     any group in result { group.has(place) }
   }
 
   var groups = Map<Text, List<Size>>()
-  for place, terms in listed {
+  for place, conditions in listed {
     invariant every name: Text { are_distinct(groups.get(name) else []) }
     invariant every name: Text {
       every i: Size {
@@ -316,7 +316,7 @@ fn places_by_name(listed: [read Exemption]) -> List<List<Size>> {
       }
     }
 
-    groups.get_or_insert(terms.name, []).push(place)
+    groups.get_or_insert(conditions.name, []).push(place)
   }
 
   prove every name, group in groups { (groups.get(name) else []) == group }
@@ -330,7 +330,7 @@ fn places_by_name(listed: [read Exemption]) -> List<List<Size>> {
 
 // Returns one that begins while another of its name has some of the same goods from one origin.
 // A name may have tens of thousands, so they aren't compared in pairs.
-pub fn find_overlap(listed: [read Exemption]) -> Term? {
+pub fn find_overlap(listed: [read Conditions]) -> Term? {
   claim (result is none) == has_one_a_day(listed)
   claim if result is some(term) {
     any j, later in listed {
@@ -365,17 +365,17 @@ pub fn find_overlap(listed: [read Exemption]) -> Term? {
   none
 }
 
-// The harm of a renewal: a line still meets the old terms, beside the new ones.
+// The harm of a renewal: a line still meets the old conditions, beside the new ones.
 pub proof fn no_name_is_met_twice(
-  listed: [Exemption],
+  listed: [Conditions],
   i: Size,
   j: Size,
   line: Line,
   consignment: Consignment,
 ) {
   require has_one_a_day(listed), i < j < listed.size
-  require exemptions.qualifies(listed[i], line.code.digits, line, consignment)
-  require exemptions.qualifies(listed[j], line.code.digits, line, consignment)
+  require are_met(listed[i], line.code.digits, line, consignment)
+  require are_met(listed[j], line.code.digits, line, consignment)
   claim listed[i].name != listed[j].name
 
   prove is_for_goods(listed[i], line.code.digits) and is_for_goods(listed[j], line.code.digits)

@@ -3,7 +3,7 @@ import json { Json }
 import time { Date }
 import ./charge { Charge, Measures }
 import ./code { Code }
-import ./exemptions { Codes, Countries }
+import ./conditions { Codes, Countries }
 import ./money { Amount }
 import ./period { Period }
 import ./problem { Reason }

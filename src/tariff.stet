@@ -30,11 +30,13 @@ pub type Tariff {
   claim exchange.has_one_a_day(@exchange_rates)
   claim surcharges.has_one_a_day(@surcharges)
   claim renewals.has_one_a_day(@exemptions)
-  claim renewals.has_one_a_day(@preferences.map(preference => preference.terms()))
-  claim every exemption in @exemptions { exemption.has_conditions() }
-  claim every preference in @preferences { preference.terms().has_conditions() }
+  claim renewals.has_one_a_day(@preferences.map(preference => preference.conditions()))
+  claim every exemption in @exemptions { exemption.conditions().are_given() }
+  claim every preference in @preferences { preference.conditions().are_given() }
   claim every exemption in @exemptions { zeros.lists_no_padding(exemption, @entries) }
-  claim every preference in @preferences { zeros.lists_no_padding(preference.terms(), @entries) }
+  claim every preference in @preferences {
+    zeros.lists_no_padding(preference.conditions(), @entries)
+  }
   claim every surcharge in @surcharges {
     every code in surcharge.codes { zeros.has_no_padding(code, @entries) }
   }
@@ -81,7 +83,7 @@ fn first_padded(codes: [Code], entry_codes: Set<Text>) -> Code? {
 spec fn lists_no_padding(draft: Draft) -> Bool {
   (every exemption in draft.exemptions { zeros.lists_no_padding(exemption, draft.entries) })
     and (every preference in draft.preferences {
-      zeros.lists_no_padding(preference.terms(), draft.entries)
+      zeros.lists_no_padding(preference.conditions(), draft.entries)
     })
     and every surcharge in draft.surcharges {
       every code in surcharge.codes { zeros.has_no_padding(code, draft.entries) }
@@ -99,8 +101,9 @@ fn Draft.padded_code(self) -> PaddedCode? {
   }
 
   for preference in @preferences {
-    if preference.terms().codes is some(codes) and first_padded(codes, entry_codes) is some(code) {
-      return PaddedCode { kind: :preference, name: preference.terms().name, code }
+    if preference.conditions().codes is some(codes)
+        and first_padded(codes, entry_codes) is some(code) {
+      return PaddedCode { kind: :preference, name: preference.conditions().name, code }
     }
   }
 
@@ -129,12 +132,13 @@ fn Draft.ambiguity(self) -> Ambiguity? {
   })
 
   if period.find_overlap(surcharge_terms) is some(term) { return :two_surcharges(term) }
-  if @exemptions.first_where(exemption => not exemption.has_conditions()) is some(unconditional) {
+  if @exemptions.first_where(exemption => not exemption.conditions().are_given())
+      is some(unconditional) {
     return :no_conditions(unconditional.name)
   }
 
-  preference_terms = @preferences.map(preference => preference.terms())
-  if preference_terms.first_where(terms => not terms.has_conditions()) is some(unconditional) {
+  preference_terms = @preferences.map(preference => preference.conditions())
+  if preference_terms.first_where(terms => not terms.are_given()) is some(unconditional) {
     return :unconditional_preference(unconditional.name)
   }
 
@@ -150,10 +154,10 @@ fn accept(take draft: Draft) -> Tariff fails Ambiguity {
       and exchange.has_one_a_day(draft.exchange_rates)
       and surcharges.has_one_a_day(draft.surcharges)
       and renewals.has_one_a_day(draft.exemptions)
-      and renewals.has_one_a_day(draft.preferences.map(preference => preference.terms()))
+      and renewals.has_one_a_day(draft.preferences.map(preference => preference.conditions()))
       and lists_no_padding(draft)
-      and draft.exemptions.all(exemption => exemption.has_conditions())
-      and draft.preferences.all(preference => preference.terms().has_conditions()))
+      and draft.exemptions.all(exemption => exemption.conditions().are_given())
+      and draft.preferences.all(preference => preference.conditions().are_given()))
 
   claim if succeeds {
     result.entries == draft.entries

@@ -2,7 +2,7 @@
 import time { Date }
 import ./code { Code }
 import ./entries { Entry }
-import ./exemptions { Exemption }
+import ./conditions { Conditions }
 import ./period
 import ./tariff { Tariff }
 
@@ -19,16 +19,16 @@ pub spec fn has_no_padding(code: Code, entries: [Entry]) -> Bool {
   }
 }
 
-pub spec fn lists_no_padding(terms: Exemption, entries: [Entry]) -> Bool {
-  if terms.codes is some(codes) {
+pub spec fn lists_no_padding(conditions: Conditions, entries: [Entry]) -> Bool {
+  if conditions.codes is some(codes) {
     every code in codes { has_no_padding(code, entries) }
   }
 }
 
-spec fn lists(terms: Exemption, code: Code, date: Date) -> Bool {
-  terms.codes is some(codes)
+spec fn lists(conditions: Conditions, code: Code, date: Date) -> Bool {
+  conditions.codes is some(codes)
     and codes.has(code)
-    and period.is_within(date, terms.from, terms.through)
+    and period.is_within(date, conditions.from, conditions.through)
 }
 
 // Whether anything in the tariff that's in force has exactly this code.
@@ -37,7 +37,7 @@ spec fn is_listed(code: Code, tariff: Tariff, date: Date) -> Bool {
     entry.code == code and period.is_within(date, entry.from, entry.through)
   })
     or (any exemption in tariff.exemptions { lists(exemption, code, date) })
-    or (any preference in tariff.preferences { lists(preference.terms(), code, date) })
+    or (any preference in tariff.preferences { lists(preference.conditions(), code, date) })
     or any surcharge in tariff.surcharges {
       surcharge.codes.has(code) and period.is_within(date, surcharge.from, surcharge.through)
     }
@@ -50,8 +50,8 @@ pub spec fn is_only_padding(long: Code, short: Code, tariff: Tariff, date: Date)
   }
 }
 
-fn codes_covering(code: Code, terms: Exemption, date: Date) -> List<Code> {
-  if terms.period().has(date) and terms.codes is some(codes) {
+fn codes_covering(code: Code, conditions: Conditions, date: Date) -> List<Code> {
+  if conditions.period().has(date) and conditions.codes is some(codes) {
     codes.filter(listed => listed.covers(code))
   } else {
     []
@@ -69,7 +69,7 @@ fn listed_codes_covering(code: Code, tariff: Tariff, date: Date) -> List<Code> {
     .map(entry => entry.code)
   of_exemptions = tariff.exemptions.flat_map(exemption => codes_covering(code, exemption, date))
   of_preferences =
-    tariff.preferences.flat_map(preference => codes_covering(code, preference.terms(), date))
+    tariff.preferences.flat_map(preference => codes_covering(code, preference.conditions(), date))
   of_surcharges = tariff.surcharges.flat_map(surcharge => {
     if surcharge.period().has(date) {
       surcharge.codes.filter(listed => listed.covers(code))
@@ -116,8 +116,9 @@ pub proof fn padding_meets_no_listing(long: Code, short: Code, tariff: Tariff, d
   }
 
   claim every preference in tariff.preferences {
-    terms = preference.terms()
-    if period.is_within(date, terms.from, terms.through) and terms.codes is some(codes) {
+    conditions = preference.conditions()
+    if period.is_within(date, conditions.from, conditions.through)
+        and conditions.codes is some(codes) {
       every code in codes { code.covers(long) == code.covers(short) }
     }
   }

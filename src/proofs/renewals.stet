@@ -1,12 +1,12 @@
 // Lemmas for the search for overlaps.
 part of renewals
 
-spec fn lists_a_code_over(broad: Exemption, narrow: Exemption) -> Bool {
+spec fn lists_a_code_over(broad: Conditions, narrow: Conditions) -> Bool {
   any digits: Text { lists(broad, digits) and lists_under(narrow, digits) }
 }
 
 // Of two codes that cover the same goods, one covers the other.
-proof fn shared_goods_are_listed(a: Exemption, b: Exemption) {
+proof fn shared_goods_are_listed(a: Conditions, b: Conditions) {
   claim share_goods(a, b) == (lists_a_code_over(a, b) or lists_a_code_over(b, a))
 
   if a.codes is some(ours) and b.codes is some(theirs) {
@@ -19,7 +19,7 @@ proof fn shared_goods_are_listed(a: Exemption, b: Exemption) {
 }
 
 // Whether `rivals` are some of the places, each just once, and every two of them share an origin.
-spec fn are_rivals(listed: [read Exemption], places: [Size], rivals: [Size]) -> Bool {
+spec fn are_rivals(listed: [read Conditions], places: [Size], rivals: [Size]) -> Bool {
   are_distinct(rivals)
     and (every i in rivals { i < listed.size and places.has(i) })
     and every i in rivals {
@@ -28,7 +28,7 @@ spec fn are_rivals(listed: [read Exemption], places: [Size], rivals: [Size]) -> 
 }
 
 proof fn one_origin_makes_rivals(
-  listed: [read Exemption],
+  listed: [read Conditions],
   places: [Size],
   origin: Text,
   rivals: [Size],
