@@ -26,15 +26,6 @@ pub data Conditions {
 // A null is as unclear as an empty list, and may be a cell that the desk forgot to fill in.
 pub Conditions is Json { null_is_none = false }
 
-// An exemption, a preference or a surcharge.
-pub trait Conditional { conditions(self) -> read Conditions }
-
-pub Conditions is Conditional {
-  fn conditions(self) -> read Conditions { self }
-}
-
-pub fn Conditions.period(self) -> Period { Period { from: @from, through: @through } }
-
 // Dates alone would leave an item open to all goods.
 pub fn Conditions.are_given(self) -> Bool {
   @codes is not none
@@ -46,27 +37,50 @@ pub fn Conditions.are_given(self) -> Bool {
 // What conditions ask about, beyond the line itself.
 pub data Consignment { date: Date, customs_value: Amount }
 
-// Whether goods that are otherwise like the line's would meet every condition if they had this
-// code.
-pub spec fn are_met(
-  conditions: Conditions,
-  digits: Str,
-  line: Line,
-  consignment: Consignment,
-) -> Bool {
-  period.is_within(consignment.date, conditions.from, conditions.through)
-    and (if conditions.codes is some(codes) {
-      any code in codes { digits.starts_with(code.digits) }
-    })
-    and (if conditions.origins is some(origins) { origins.has(line.origin) })
-    and (if conditions.max_consignment_value is some(most) { consignment.customs_value <= most })
-    and (if conditions.documents is some(kinds) {
-      every kind in kinds {
-        any held in line.documents {
-          held.kind == kind and period.is_within(consignment.date, held.from, held.through)
+// An exemption, a preference or a surcharge, as the rules that they share see it.
+pub trait Conditional {
+  name(self) -> Str
+  period(self) -> Period
+
+  // It's none if the item is for all goods.
+  codes(self) -> read Codes?
+
+  // Whether every condition but the one on codes is met.
+  is_open_to(self, line: Line, consignment: Consignment) -> Bool
+
+  // Whether goods that are otherwise like the line's would come under the item with this code.
+  spec is_met(self, code: Code, line: Line, consignment: Consignment) -> Bool
+}
+
+pub Conditions is Conditional {
+  fn name(self) -> Str { @name }
+  fn period(self) -> Period { Period { from: @from, through: @through } }
+  fn codes(self) -> read Codes? { @codes }
+
+  fn is_open_to(self, line: Line, consignment: Consignment) -> Bool {
+    date = consignment.date
+    if not @period().has(date) { return false }
+    if @origins is some(origins) and not origins.has(line.origin) { return false }
+    if @max_consignment_value is some(most) and consignment.customs_value > most { return false }
+    kinds = @documents else return true
+    kinds.all(kind => has_valid_document(line, kind, date))
+  }
+
+  spec fn is_met(self, code: Code, line: Line, consignment: Consignment) -> Bool {
+    period.is_within(consignment.date, @from, @through)
+      and (if @codes is some(codes) {
+        any listed in codes { code.digits.starts_with(listed.digits) }
+      })
+      and (if @origins is some(origins) { origins.has(line.origin) })
+      and (if @max_consignment_value is some(most) { consignment.customs_value <= most })
+      and (if @documents is some(kinds) {
+        every kind in kinds {
+          any held in line.documents {
+            held.kind == kind and period.is_within(consignment.date, held.from, held.through)
+          }
         }
-      }
-    })
+      })
+  }
 }
 
 fn has_valid_document(line: Line, kind: Str, date: Date) -> Bool {
@@ -75,28 +89,18 @@ fn has_valid_document(line: Line, kind: Str, date: Date) -> Bool {
   })
 }
 
-// Whether every condition but the one on codes is met.
-pub fn Conditions.is_open_to(self, line: Line, consignment: Consignment) -> Bool {
-  date = consignment.date
-  if not @period().has(date) { return false }
-  if @origins is some(origins) and not origins.has(line.origin) { return false }
-  if @max_consignment_value is some(most) and consignment.customs_value > most { return false }
-  kinds = @documents else return true
-  kinds.all(kind => has_valid_document(line, kind, date))
-}
-
-pub fn Conditions.covers(self, goods: Code) -> Bool {
-  codes = @codes else return true
+pub fn Conditional.covers(self, goods: Code) -> Bool {
+  codes = @codes() else return true
   codes.any(code => code.covers(goods))
 }
 
-pub fn Conditions.codes_narrower_than(self, goods: Code) -> List<Code> {
-  codes = @codes else return []
-  codes.filter(code => goods.is_broader_than(code))
+pub fn Conditional.applies_to(self, line: Line, consignment: Consignment) -> Bool {
+  @is_open_to(line, consignment) and @covers(line.code)
 }
 
-pub fn Conditions.are_met_by(self, line: Line, consignment: Consignment) -> Bool {
-  @is_open_to(line, consignment) and @covers(line.code)
+pub fn Conditional.codes_narrower_than(self, goods: Code) -> List<Code> {
+  codes = @codes() else return []
+  codes.filter(code => goods.is_broader_than(code))
 }
 
 // Whether the line would come under the same items, whatever digits were added to its code.
@@ -104,8 +108,7 @@ pub spec fn is_settled<T: Conditional>(items: [T], line: Line, consignment: Cons
   every item in items {
     every full: Code {
       if full.digits.starts_with(line.code.digits) {
-        are_met(item.conditions(), full.digits, line, consignment)
-          == are_met(item.conditions(), line.code.digits, line, consignment)
+        item.is_met(full, line, consignment) == item.is_met(line.code, line, consignment)
       }
     }
   }
@@ -119,8 +122,7 @@ pub spec fn would_gain_one<T: Conditional>(
   consignment: Consignment,
 ) -> Bool {
   line.code.is_broader_than(longer) and any item in items {
-    are_met(item.conditions(), longer.digits, line, consignment)
-      and not are_met(item.conditions(), line.code.digits, line, consignment)
+    item.is_met(longer, line, consignment) and not item.is_met(line.code, line, consignment)
   }
 }
 
@@ -134,9 +136,8 @@ pub fn longer_codes<T: Conditional>(
   claim every longer in result { would_gain_one(longer, items, line, consignment) }
 
   items.flat_map(item => {
-    conditions = item.conditions()
-    if conditions.is_open_to(line, consignment) and not conditions.covers(line.code) {
-      conditions.codes_narrower_than(line.code)
+    if item.is_open_to(line, consignment) and not item.covers(line.code) {
+      item.codes_narrower_than(line.code)
     } else {
       []
     }

@@ -1,6 +1,6 @@
 // Exemptions, which waive a line's duty when all of their conditions are met.
 import ./code { Code }
-import ./conditions { Conditions, Consignment, are_met }
+import ./conditions { Conditional, Conditions, Consignment }
 import ./problem { LongerCodes, Reason }
 import ./request { Line }
 
@@ -16,10 +16,8 @@ pub spec fn is_first_met(
 ) -> Bool {
   any i, exemption in exemptions {
     exemption.name == name
-      and are_met(exemption, line.code.digits, line, consignment)
-      and every earlier in 0..i {
-        not are_met(exemptions[earlier], line.code.digits, line, consignment)
-      }
+      and exemption.is_met(line.code, line, consignment)
+      and every earlier in 0..i { not exemptions[earlier].is_met(line.code, line, consignment) }
   }
 }
 
@@ -27,9 +25,7 @@ pub spec fn is_first_met(
 pub spec fn is_dutiable(exemptions: [Exemption], line: Line, consignment: Consignment) -> Bool {
   every exemption in exemptions {
     every full: Code {
-      if full.digits.starts_with(line.code.digits) {
-        not are_met(exemption, full.digits, line, consignment)
-      }
+      if full.digits.starts_with(line.code.digits) { not exemption.is_met(full, line, consignment) }
     }
   }
 }
@@ -43,12 +39,10 @@ pub spec fn justifies(
 ) -> Bool {
   reason is :code_too_short(asked)
     and asked.longer_codes.size > 0
-    and (every exemption in exemptions {
-      not are_met(exemption, line.code.digits, line, consignment)
-    })
+    and (every exemption in exemptions { not exemption.is_met(line.code, line, consignment) })
     and every longer in asked.longer_codes {
       line.code.is_broader_than(longer)
-        and any exemption in exemptions { are_met(exemption, longer.digits, line, consignment) }
+        and any exemption in exemptions { exemption.is_met(longer, line, consignment) }
     }
 }
 
@@ -59,14 +53,14 @@ pub fn find(exemptions: [Exemption], line: Line, consignment: Consignment) -> Ex
   claim if succeeds {
     if result is some(granted) {
       exemptions.has(granted)
-        and are_met(granted, line.code.digits, line, consignment)
+        and granted.is_met(line.code, line, consignment)
         and is_first_met(granted.name, exemptions, line, consignment)
     } else {
       is_dutiable(exemptions, line, consignment)
     }
   }
 
-  claim if exemptions.any(exemption => are_met(exemption, line.code.digits, line, consignment)) {
+  claim if exemptions.any(exemption => exemption.is_met(line.code, line, consignment)) {
     succeeds and result is not none
   }
 
@@ -81,7 +75,7 @@ pub fn find(exemptions: [Exemption], line: Line, consignment: Consignment) -> Ex
   }
 
   prove every longer in narrower {
-    any exemption in exemptions { are_met(exemption, longer.digits, line, consignment) }
+    any exemption in exemptions { exemption.is_met(longer, line, consignment) }
   }
 
   if not narrower.is_empty() { fail :code_too_short(LongerCodes.of(narrower)) }

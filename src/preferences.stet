@@ -3,16 +3,29 @@ import format
 import json { Json }
 import ./charge { Charge, Measures }
 import ./code { Code }
-import ./conditions { Conditional, Conditions, Consignment, are_met, is_settled }
+import ./conditions { Codes, Conditional, Conditions, Consignment, is_settled }
 import ./entries { Basis, Duty, Entry }
+import ./period { Period }
 import ./problem { Reason }
 import ./request { Label, Line }
 
 // In the tariff, its rate is written beside the fields of its conditions.
 pub data Preference is Json { inline_conditions: format.Flat<Conditions>, rate: Charge }
 
+pub fn Preference.conditions(self) -> read Conditions { @inline_conditions.value }
+
 pub Preference is Conditional {
-  fn conditions(self) -> read Conditions { @inline_conditions.value }
+  fn name(self) -> Str { @conditions().name }
+  fn period(self) -> Period { @conditions().period() }
+  fn codes(self) -> read Codes? { @conditions().codes }
+
+  fn is_open_to(self, line: Line, consignment: Consignment) -> Bool {
+    @conditions().is_open_to(line, consignment)
+  }
+
+  spec fn is_met(self, code: Code, line: Line, consignment: Consignment) -> Bool {
+    @conditions().is_met(code, line, consignment)
+  }
 }
 
 // What a quote says about the preference that a line was charged under.
@@ -20,11 +33,6 @@ pub data UsedPreference is Json { name: Label, rate: Charge }
 
 // A line's duty before any surcharge.
 pub data BaseDuty { duty: Duty, preference: UsedPreference? }
-
-// Whether goods that are otherwise like the line's would meet every condition with this code.
-spec fn is_met(preference: Preference, code: Code, line: Line, consignment: Consignment) -> Bool {
-  are_met(preference.conditions(), code.digits, line, consignment)
-}
 
 spec fn basis_under(rate: Charge, entry: Entry, measures: Measures) -> Basis {
   is_raised = entries.minimum_in_fils(entry, measures) > charge.in_fils(rate, measures)
@@ -43,7 +51,7 @@ pub spec fn costs_at_least(
   entries.can_be_worked_out(entry, measures)
     and fils <= entries.duty_at(entry.rate, entry, measures)
     and every preference in preferences {
-      if is_met(preference, line.code, line, consignment) {
+      if preference.is_met(line.code, line, consignment) {
         charge.can_be_worked_out(preference.rate, measures)
           and fils <= entries.duty_at(preference.rate, entry, measures)
       }
@@ -73,9 +81,9 @@ pub spec fn is_lowest(
         and any i, preference in preferences {
           preference.conditions().name == named.name
             and preference.rate == named.rate
-            and is_met(preference, line.code, line, consignment)
+            and preference.is_met(line.code, line, consignment)
             and every earlier in 0..i {
-              if is_met(preferences[earlier], line.code, line, consignment) {
+              if preferences[earlier].is_met(line.code, line, consignment) {
                 fils < entries.duty_at(preferences[earlier].rate, entry, measures)
               }
             }
@@ -95,7 +103,7 @@ pub spec fn justifies(
   measures: Measures,
 ) -> Bool {
   any preference in preferences {
-    is_met(preference, line.code, line, consignment)
+    preference.is_met(line.code, line, consignment)
       and charge.justifies(reason, preference.rate, measures)
   }
 }
@@ -140,7 +148,7 @@ pub fn lowest_duty(
       measures,
     )
 
-    if not preference.conditions().are_met_by(line, consignment) { continue }
+    if not preference.applies_to(line, consignment) { continue }
     duty = preference.duty_on(entry, measures)
     if duty.amount < lowest.duty.amount {
       used = UsedPreference { name: preference.conditions().name, rate: preference.rate }

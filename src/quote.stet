@@ -54,7 +54,7 @@ spec fn keeps_the_rules(
   base_fils = quoted.duty.units - surcharges.total_in_fils(due, measures)
   entries.is_most_specific(quoted.entry, tariff.entries, line.code, consignment.date)
     and not entries.hides_other_rates(quoted.entry, tariff.entries, line.code, consignment.date)
-    and surcharges.is_settled(tariff.surcharges, line, consignment.date)
+    and conditions.is_settled(tariff.surcharges, line, consignment)
     and surcharges.are_paid(quoted.surcharges, due, measures)
     and if quoted.exemption is some(name) {
       base_fils == 0
@@ -93,7 +93,7 @@ spec fn justifies_asking(
   reason is :code_too_short(asked)
     and asked.longer_codes.size > 0
     and every longer in asked.longer_codes {
-      surcharges.would_gain_one(longer, tariff.surcharges, line, consignment.date)
+      conditions.would_gain_one(longer, tariff.surcharges, line, consignment)
         or (exemptions.is_dutiable(tariff.exemptions, line, consignment)
           and conditions.would_gain_one(longer, tariff.preferences, line, consignment))
     }
@@ -170,7 +170,7 @@ fn quote_line(
   meant = Line { ..line, code: zeros.trim(line.code, tariff, consignment.date) }
   entry = entries.find(tariff.entries, meant.code, consignment.date)
   exemption = exemptions.find(tariff.exemptions, meant, consignment)?.name
-  var longer = surcharges.longer_codes(tariff.surcharges, meant, consignment.date)
+  var longer = conditions.longer_codes(tariff.surcharges, meant, consignment)
   if exemption is none {
     longer += conditions.longer_codes(tariff.preferences, meant, consignment)
   }
@@ -184,8 +184,8 @@ fn quote_line(
     BaseDuty { duty: Duty { amount: 0, basis: :exemption }, preference: none }
   }
 
-  paid = surcharges.paid_on(tariff.surcharges, meant, consignment.date, measures)
-  proof surcharges.more_digits_keep_what_is_due(tariff.surcharges, meant, line, consignment.date)
+  paid = surcharges.paid_on(tariff.surcharges, meant, consignment, measures)
+  proof surcharges.more_digits_keep_what_is_due(tariff.surcharges, meant, line, consignment)
   proof zeros.padding_meets_no_listing(line.code, meant.code, tariff, consignment.date)
   QuotedLine {
     code: line.code,
@@ -280,7 +280,7 @@ pub proof fn more_digits_keep_the_duty(
   detailed = Line { ..line, code: full }
   if quote_line(tariff, consignment, line, customs_value) returns short
       and quote_line(tariff, consignment, detailed, customs_value) returns long {
-    surcharges.more_digits_keep_what_is_due(tariff.surcharges, line, detailed, consignment.date)
+    surcharges.more_digits_keep_what_is_due(tariff.surcharges, line, detailed, consignment)
     prove long.entry.rate == short.entry.rate and long.entry.minimum == short.entry.minimum by {
       if entries.is_most_specific(long.entry, tariff.entries, line.code, consignment.date) {
         entries.the_entry_is_unique(

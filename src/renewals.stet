@@ -3,7 +3,7 @@ part proofs/renewals
 
 import time { Date }
 import ./country { Country }
-import ./conditions { Conditions, Consignment, are_met }
+import ./conditions { Conditional, Conditions, Consignment }
 import ./period { Term }
 import ./request { Line }
 
@@ -374,8 +374,8 @@ pub proof fn no_name_is_met_twice(
   consignment: Consignment,
 ) {
   require has_one_a_day(listed), i < j < listed.size
-  require are_met(listed[i], line.code.digits, line, consignment)
-  require are_met(listed[j], line.code.digits, line, consignment)
+  require listed[i].is_met(line.code, line, consignment)
+  require listed[j].is_met(line.code, line, consignment)
   claim listed[i].name != listed[j].name
 
   prove is_for_goods(listed[i], line.code.digits) and is_for_goods(listed[j], line.code.digits)

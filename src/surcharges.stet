@@ -3,7 +3,7 @@ import json { Json }
 import time { Date }
 import ./charge { Charge, Measures }
 import ./code { Code }
-import ./conditions { Codes, Countries }
+import ./conditions { Codes, Conditional, Consignment, Countries, is_settled }
 import ./money { Amount }
 import ./period { Period }
 import ./problem { Reason }
@@ -20,7 +20,19 @@ pub data Surcharge {
 
 pub Surcharge is Json { null_is_none = false }
 
-pub fn Surcharge.period(self) -> Period { Period { from: @from, through: @through } }
+pub Surcharge is Conditional {
+  fn name(self) -> Str { @name }
+  fn period(self) -> Period { Period { from: @from, through: @through } }
+  fn codes(self) -> read Codes? { @codes }
+
+  fn is_open_to(self, line: Line, consignment: Consignment) -> Bool {
+    @period().has(consignment.date) and @origins.has(line.origin)
+  }
+
+  spec fn is_met(self, code: Code, line: Line, consignment: Consignment) -> Bool {
+    applies(self, code, line, consignment.date)
+  }
+}
 
 // What a quote says about a surcharge that a line pays.
 pub data PaidSurcharge is Json { name: Label, rate: Charge, amount: Amount }
@@ -74,28 +86,26 @@ pub spec fn justifies(reason: Reason, due: [Surcharge], measures: Measures) -> B
   any surcharge in due { charge.justifies(reason, surcharge.rate, measures) }
 }
 
-// Whether every condition but the one on codes is met.
-fn Surcharge.is_open_to(self, line: Line, date: Date) -> Bool {
-  @period().has(date) and @origins.has(line.origin)
-}
-
-fn Surcharge.covers(self, goods: Code) -> Bool { @codes.any(code => code.covers(goods)) }
-
 // Works out each surcharge that applies to the line, in the tariff's order.
 pub fn paid_on(
   surcharges: [Surcharge],
   line: Line,
-  date: Date,
+  consignment: Consignment,
   measures: Measures,
 ) -> List<PaidSurcharge> fails Reason {
-  claim if succeeds { are_paid(result, due_on(surcharges, line, date), measures) }
-  claim if fails reason { justifies(reason, due_on(surcharges, line, date), measures) }
+  claim if succeeds {
+    are_paid(result, due_on(surcharges, line, consignment.date), measures)
+  }
+
+  claim if fails reason {
+    justifies(reason, due_on(surcharges, line, consignment.date), measures)
+  }
 
   var paid = List<PaidSurcharge>()
   for at, surcharge in surcharges {
-    invariant are_paid(paid, due_on(surcharges[..at], line, date), measures)
+    invariant are_paid(paid, due_on(surcharges[..at], line, consignment.date), measures)
 
-    if not (surcharge.is_open_to(line, date) and surcharge.covers(line.code)) { continue }
+    if not surcharge.applies_to(line, consignment) { continue }
     amount = surcharge.rate.on(measures)
     paid.push(PaidSurcharge { name: surcharge.name, rate: surcharge.rate, amount })
   }
@@ -121,48 +131,16 @@ pub fn added_to(base: Amount, paid: [PaidSurcharge]) -> Amount fails Reason {
   duty
 }
 
-// Whether the same surcharges would be on the line, whatever digits were added to its code.
-pub spec fn is_settled(surcharges: [Surcharge], line: Line, date: Date) -> Bool {
-  every surcharge in surcharges {
-    every full: Code {
-      if full.digits.starts_with(line.code.digits) {
-        applies(surcharge, full, line, date) == applies(surcharge, line.code, line, date)
-      }
-    }
-  }
-}
-
-// Whether a surcharge would be on the line with this longer code that isn't with its own.
-pub spec fn would_gain_one(longer: Code, surcharges: [Surcharge], line: Line, date: Date) -> Bool {
-  line.code.is_broader_than(longer) and any surcharge in surcharges {
-    applies(surcharge, longer, line, date) and not applies(surcharge, line.code, line, date)
-  }
-}
-
-// Returns the longer codes that would bring the line under a surcharge which it doesn't pay yet.
-pub fn longer_codes(surcharges: [Surcharge], line: Line, date: Date) -> List<Code> {
-  claim result.is_empty() == is_settled(surcharges, line, date)
-  claim every longer in result { would_gain_one(longer, surcharges, line, date) }
-
-  surcharges.flat_map(surcharge => {
-    if surcharge.is_open_to(line, date) and not surcharge.covers(line.code) {
-      surcharge.codes.filter(code => line.code.is_broader_than(code))
-    } else {
-      []
-    }
-  })
-}
-
 // Once a code is settled, more digits leave the same surcharges due.
 pub proof fn more_digits_keep_what_is_due(
   surcharges: [Surcharge],
   short: Line,
   full: Line,
-  date: Date,
+  consignment: Consignment,
 ) {
-  require is_settled(surcharges, short, date)
+  require is_settled(surcharges, short, consignment)
   require full.code.digits.starts_with(short.code.digits), full.origin == short.origin
-  claim due_on(surcharges, full, date) == due_on(surcharges, short, date)
+  claim due_on(surcharges, full, consignment.date) == due_on(surcharges, short, consignment.date)
 }
 
 pub proof fn no_name_is_due_twice(surcharges: [Surcharge], line: Line, date: Date) {

@@ -31,7 +31,7 @@ pub type Tariff {
   claim surcharges.has_one_a_day(@surcharges)
   claim renewals.has_one_a_day(@exemptions)
   claim renewals.has_one_a_day(@preferences.map(preference => preference.conditions()))
-  claim every exemption in @exemptions { exemption.conditions().are_given() }
+  claim every exemption in @exemptions { exemption.are_given() }
   claim every preference in @preferences { preference.conditions().are_given() }
   claim every exemption in @exemptions { zeros.lists_no_padding(exemption, @entries) }
   claim every preference in @preferences {
@@ -132,8 +132,7 @@ fn Draft.ambiguity(self) -> Ambiguity? {
   })
 
   if period.find_overlap(surcharge_terms) is some(term) { return :two_surcharges(term) }
-  if @exemptions.first_where(exemption => not exemption.conditions().are_given())
-      is some(unconditional) {
+  if @exemptions.first_where(exemption => not exemption.are_given()) is some(unconditional) {
     return :no_conditions(unconditional.name)
   }
 
@@ -156,7 +155,7 @@ fn accept(take draft: Draft) -> Tariff fails Ambiguity {
       and renewals.has_one_a_day(draft.exemptions)
       and renewals.has_one_a_day(draft.preferences.map(preference => preference.conditions()))
       and lists_no_padding(draft)
-      and draft.exemptions.all(exemption => exemption.conditions().are_given())
+      and draft.exemptions.all(exemption => exemption.are_given())
       and draft.preferences.all(preference => preference.conditions().are_given()))
 
   claim if succeeds {

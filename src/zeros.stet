@@ -2,7 +2,7 @@
 import time { Date }
 import ./code { Code }
 import ./entries { Entry }
-import ./conditions { Conditions }
+import ./conditions { Conditional, Conditions }
 import ./period
 import ./tariff { Tariff }
 
@@ -50,12 +50,14 @@ pub spec fn is_only_padding(long: Code, short: Code, tariff: Tariff, date: Date)
   }
 }
 
-fn codes_covering(code: Code, conditions: Conditions, date: Date) -> List<Code> {
-  if conditions.period().has(date) and conditions.codes is some(codes) {
-    codes.filter(listed => listed.covers(code))
-  } else {
-    []
-  }
+fn codes_covering<T: Conditional>(code: Code, items: [T], date: Date) -> List<Code> {
+  items.flat_map(item => {
+    if item.period().has(date) and item.codes() is some(codes) {
+      codes.filter(listed => listed.covers(code))
+    } else {
+      []
+    }
+  })
 }
 
 // Returns the codes that are in force and cover this one, whatever other conditions go with them.
@@ -67,18 +69,10 @@ fn listed_codes_covering(code: Code, tariff: Tariff, date: Date) -> List<Code> {
   of_entries = tariff.entries
     .filter(entry => entry.code.covers(code) and entry.period().has(date))
     .map(entry => entry.code)
-  of_exemptions = tariff.exemptions.flat_map(exemption => codes_covering(code, exemption, date))
-  of_preferences =
-    tariff.preferences.flat_map(preference => codes_covering(code, preference.conditions(), date))
-  of_surcharges = tariff.surcharges.flat_map(surcharge => {
-    if surcharge.period().has(date) {
-      surcharge.codes.filter(listed => listed.covers(code))
-    } else {
-      []
-    }
-  })
-
-  of_entries + of_exemptions + of_preferences + of_surcharges
+  of_entries
+    + codes_covering(code, tariff.exemptions, date)
+    + codes_covering(code, tariff.preferences, date)
+    + codes_covering(code, tariff.surcharges, date)
 }
 
 // Takes 00 pairs off the end of a line's code, but stops at a code that the tariff lists.
