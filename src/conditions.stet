@@ -37,7 +37,9 @@ pub fn Conditions.are_given(self) -> Bool {
 // What conditions ask about, beyond the line itself.
 pub data Consignment { date: Date, customs_value: Amount }
 
-// An exemption, a preference or a surcharge, as the rules that they share see it.
+pub type ItemKind = exemption | preference | surcharge
+
+// An item of any of those kinds, as the rules that they share see it.
 pub trait Conditional {
   name(self) -> Str
   period(self) -> Period

@@ -1,14 +1,13 @@
 // The file that the desk supplies.
 import json { Json }
-import ./code { Code }
 import ./entries { Entry }
 import ./exchange { ExchangeRate }
 import ./exemptions { Exemption }
+import ./padded_codes { PaddedCode, lists_no_padding }
 import ./period { Term }
 import ./preferences { Preference }
 import ./renewals
 import ./surcharges { Surcharge }
-import ./zeros
 
 // A tariff as the desk wrote it, before it's checked.
 data Draft is Json {
@@ -33,18 +32,9 @@ pub type Tariff {
   claim renewals.has_one_a_day(@preferences.map(preference => preference.conditions()))
   claim every exemption in @exemptions { exemption.are_given() }
   claim every preference in @preferences { preference.conditions().are_given() }
-  claim every exemption in @exemptions { zeros.lists_no_padding(exemption, @entries) }
-  claim every preference in @preferences {
-    zeros.lists_no_padding(preference.conditions(), @entries)
-  }
-  claim every surcharge in @surcharges {
-    every code in surcharge.codes { zeros.has_no_padding(code, @entries) }
-  }
-
-pub type ItemKind = exemption | preference | surcharge
-
-// A code whose zeros no entry has, and the item that lists it.
-pub data PaddedCode { kind: ItemKind, name: Text, code: Code }
+  claim lists_no_padding(@exemptions, @entries)
+  claim lists_no_padding(@preferences, @entries)
+  claim lists_no_padding(@surcharges, @entries)
 
 // Something in the tariff that could be read in two ways.
 pub type Ambiguity =
@@ -74,48 +64,6 @@ pub Ambiguity is Shown {
   }
 }
 
-fn first_padded(codes: [Code], entry_codes: Set<Text>) -> Code? {
-  codes.first_where(
-    code => code.without_last_zeros() is not none and not entry_codes.has(code.digits)
-  )
-}
-
-spec fn lists_no_padding(draft: Draft) -> Bool {
-  (every exemption in draft.exemptions { zeros.lists_no_padding(exemption, draft.entries) })
-    and (every preference in draft.preferences {
-      zeros.lists_no_padding(preference.conditions(), draft.entries)
-    })
-    and every surcharge in draft.surcharges {
-      every code in surcharge.codes { zeros.has_no_padding(code, draft.entries) }
-    }
-}
-
-fn Draft.padded_code(self) -> PaddedCode? {
-  claim (result is none) == lists_no_padding(self)
-
-  entry_codes = Set.of(@entries.map(entry => copy entry.code.digits))
-  for exemption in @exemptions {
-    if exemption.codes is some(codes) and first_padded(codes, entry_codes) is some(code) {
-      return PaddedCode { kind: :exemption, name: exemption.name, code }
-    }
-  }
-
-  for preference in @preferences {
-    if preference.conditions().codes is some(codes)
-        and first_padded(codes, entry_codes) is some(code) {
-      return PaddedCode { kind: :preference, name: preference.conditions().name, code }
-    }
-  }
-
-  for surcharge in @surcharges {
-    if first_padded(surcharge.codes, entry_codes) is some(code) {
-      return PaddedCode { kind: :surcharge, name: surcharge.name, code }
-    }
-  }
-
-  none
-}
-
 fn Draft.ambiguity(self) -> Ambiguity? {
   entry_terms = @entries.map(entry => {
     Term { name: entry.code.digits, from: entry.from, through: entry.through }
@@ -141,7 +89,10 @@ fn Draft.ambiguity(self) -> Ambiguity? {
     return :unconditional_preference(unconditional.name)
   }
 
-  if @padded_code() is some(padded) { return :padded_code(padded) }
+  if padded_codes.find(@entries, @exemptions, @preferences, @surcharges) is some(padded) {
+    return :padded_code(padded)
+  }
+
   exemption_terms: List<read Exemption> = @exemptions.map(exemption => exemption)
   if renewals.find_overlap(exemption_terms) is some(term) { return :two_exemptions(term) }
   :two_preferences(try renewals.find_overlap(preference_terms))
@@ -154,7 +105,9 @@ fn accept(take draft: Draft) -> Tariff fails Ambiguity {
       and surcharges.has_one_a_day(draft.surcharges)
       and renewals.has_one_a_day(draft.exemptions)
       and renewals.has_one_a_day(draft.preferences.map(preference => preference.conditions()))
-      and lists_no_padding(draft)
+      and lists_no_padding(draft.exemptions, draft.entries)
+      and lists_no_padding(draft.preferences, draft.entries)
+      and lists_no_padding(draft.surcharges, draft.entries)
       and draft.exemptions.all(exemption => exemption.are_given())
       and draft.preferences.all(preference => preference.conditions().are_given()))
 

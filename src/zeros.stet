@@ -1,8 +1,9 @@
-// Invoice systems fill a short code out with zeros, which say nothing about the goods.
+// Takes the padding off a line's code. Invoice systems fill a short code out with zeros, which say
+// nothing about the goods.
 import time { Date }
 import ./code { Code }
-import ./entries { Entry }
 import ./conditions { Conditional, Conditions }
+import ./padded_codes
 import ./period
 import ./tariff { Tariff }
 
@@ -10,19 +11,6 @@ import ./tariff { Tariff }
 spec fn is_filled_out(long: Code, short: Code) -> Bool {
   long.digits.starts_with(short.digits)
     and every at in short.digits.size..long.digits.size { long.digits[at] == '0' }
-}
-
-// Whether any zeros at the end of the code are an entry's, of whatever dates.
-pub spec fn has_no_padding(code: Code, entries: [Entry]) -> Bool {
-  if code.digits.size >= 4 and code.digits.ends_with("00") {
-    any entry in entries { entry.code == code }
-  }
-}
-
-pub spec fn lists_no_padding(conditions: Conditions, entries: [Entry]) -> Bool {
-  if conditions.codes is some(codes) {
-    every code in codes { has_no_padding(code, entries) }
-  }
 }
 
 spec fn lists(conditions: Conditions, code: Code, date: Date) -> Bool {
@@ -83,7 +71,7 @@ pub fn trim(sent: Code, tariff: Tariff, date: Date) -> Code {
     or is_listed(result, tariff, date)
 
   // Zeros count as real digits only if some entry has that code.
-  claim has_no_padding(result, tariff.entries)
+  claim padded_codes.has_no_padding(result, tariff.entries)
 
   if sent.without_last_zeros() is none { return sent }  // This saves a search of the tariff.
   listed = listed_codes_covering(sent, tariff, date)
