@@ -4,7 +4,7 @@ import time { Date }
 import ./charge { Charge, Measures }
 import ./code { Code }
 import ./money { Amount }
-import ./period { Period }
+import ./period { Period, Term }
 import ./problem { LongerCodes, Reason }
 
 pub data Entry is Json {
@@ -17,6 +17,8 @@ pub data Entry is Json {
 } where period.is_in_order(@from, @through), "must not end before it begins"
 
 pub fn Entry.period(self) -> Period { Period { from: @from, through: @through } }
+
+pub fn Entry.term(self) -> Term { Term { name: @code.digits, from: @from, through: @through } }
 
 fn Entry.charges_like(self, other: Entry) -> Bool {
   @rate == other.rate and @minimum == other.minimum

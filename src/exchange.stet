@@ -2,7 +2,7 @@
 import json { Json }
 import time { Date }
 import ./money { Aed, Amount, Currency, Figure, Money }
-import ./period { Period }
+import ./period { Period, Term }
 import ./problem { MissingRate, Reason }
 
 pub type NinePlaces = Decimal(9)
@@ -18,6 +18,8 @@ pub data ExchangeRate is Json {
 } where period.is_in_order(@from, @through), "must not end before it begins"
 
 fn ExchangeRate.period(self) -> Period { Period { from: @from, through: @through } }
+
+pub fn ExchangeRate.term(self) -> Term { Term { name: @currency, from: @from, through: @through } }
 
 spec fn applies(rate: ExchangeRate, currency: Str, date: Date) -> Bool {
   rate.currency == currency and period.is_within(date, rate.from, rate.through)

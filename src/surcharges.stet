@@ -5,7 +5,7 @@ import ./charge { Charge, Measures }
 import ./code { Code }
 import ./conditions { Codes, Conditional, Consignment, Countries, is_settled }
 import ./money { Amount }
-import ./period { Period }
+import ./period { Period, Term }
 import ./problem { Reason }
 import ./request { Label, Line }
 
@@ -33,6 +33,8 @@ pub Surcharge is Conditional {
     applies(self, code, line, consignment.date)
   }
 }
+
+pub fn Surcharge.term(self) -> Term { Term { name: @name, from: @from, through: @through } }
 
 // What a quote says about a surcharge that a line pays.
 pub data PaidSurcharge is Json { name: Label, rate: Charge, amount: Amount }

@@ -1,5 +1,6 @@
 // The file that the desk supplies.
 import json { Json }
+import ./conditions { Conditions, ItemKind }
 import ./entries { Entry }
 import ./exchange { ExchangeRate }
 import ./exemptions { Exemption }
@@ -41,11 +42,9 @@ pub type Ambiguity =
   | two_entries(Term)
   | two_exchange_rates(Term)
   | two_surcharges(Term)
-  | two_exemptions(Term)
-  | two_preferences(Term)
-  | no_conditions(Text)
-  | unconditional_preference(Text)
+  | no_conditions(ItemKind, Text)
   | padded_code(PaddedCode)
+  | unended_renewal(ItemKind, Term)
 
 pub Ambiguity is Shown {
   fn text(self) -> LogLine {
@@ -53,49 +52,54 @@ pub Ambiguity is Shown {
       :two_entries(term) => "code {term.name} has two entries on {term.from}"
       :two_exchange_rates(term) => "{term.name} has two exchange rates on {term.from}"
       :two_surcharges(term) => "two surcharges named {term.name} are in force on {term.from}"
-      :two_exemptions(term) =>
-        "two exemptions named {term.name} cover the same goods from one origin on {term.from}"
-      :two_preferences(term) =>
-        "two preferences named {term.name} cover the same goods from one origin on {term.from}"
-      :no_conditions(name) => "the exemption {name} has no conditions, so nothing would pay duty"
-      :unconditional_preference(name) => "the preference {name} has no conditions"
+      :no_conditions(:exemption, name) =>
+        "the exemption {name} has no conditions, so nothing would pay duty"
+      :no_conditions(kind, name) => "the {kind} {name} has no conditions"
       :padded_code(PaddedCode { kind, name, code }) => "the {kind} {name} lists {code}, which no entry has, so take the zeros off or give the code an entry"
+      :unended_renewal(kind, term) =>
+        "two {kind}s named {term.name} cover the same goods from one origin on {term.from}"
     }
   }
 }
 
+// Returns the first that it finds.
 fn Draft.ambiguity(self) -> Ambiguity? {
-  entry_terms = @entries.map(entry => {
-    Term { name: entry.code.digits, from: entry.from, through: entry.through }
-  })
+  // Both are lists of borrows, so that one function can check either without copying it.
+  of_exemptions: List<read Conditions> = @exemptions.map(exemption => exemption)
+  of_preferences = @preferences.map(preference => preference.conditions())
 
-  if period.find_overlap(entry_terms) is some(term) { return :two_entries(term) }
-  rate_terms = @exchange_rates.map(rate => {
-    Term { name: rate.currency, from: rate.from, through: rate.through }
-  })
+  @two_on_one_day()
+    else missing_conditions(:exemption, of_exemptions)
+    else missing_conditions(:preference, of_preferences)
+    else @padded_code()
+    else unended_renewal(:exemption, of_exemptions)
+    else unended_renewal(:preference, of_preferences)
+}
 
-  if period.find_overlap(rate_terms) is some(term) { return :two_exchange_rates(term) }
-  surcharge_terms = @surcharges.map(surcharge => {
-    Term { name: surcharge.name, from: surcharge.from, through: surcharge.through }
-  })
-
-  if period.find_overlap(surcharge_terms) is some(term) { return :two_surcharges(term) }
-  if @exemptions.first_where(exemption => not exemption.are_given()) is some(unconditional) {
-    return :no_conditions(unconditional.name)
+fn Draft.two_on_one_day(self) -> Ambiguity? {
+  if period.find_overlap(@entries.map(Entry.term)) is some(term) { return :two_entries(term) }
+  if period.find_overlap(@exchange_rates.map(ExchangeRate.term)) is some(term) {
+    return :two_exchange_rates(term)
   }
 
-  preference_terms = @preferences.map(preference => preference.conditions())
-  if preference_terms.first_where(terms => not terms.are_given()) is some(unconditional) {
-    return :unconditional_preference(unconditional.name)
+  if period.find_overlap(@surcharges.map(Surcharge.term)) is some(term) {
+    return :two_surcharges(term)
   }
 
-  if padded_codes.find(@entries, @exemptions, @preferences, @surcharges) is some(padded) {
-    return :padded_code(padded)
-  }
+  none
+}
 
-  exemption_terms: List<read Exemption> = @exemptions.map(exemption => exemption)
-  if renewals.find_overlap(exemption_terms) is some(term) { return :two_exemptions(term) }
-  :two_preferences(try renewals.find_overlap(preference_terms))
+fn missing_conditions(kind: ItemKind, items: [read Conditions]) -> Ambiguity? {
+  unconditional = try items.first_where(conditions => not conditions.are_given())
+  :no_conditions(kind, unconditional.name)
+}
+
+fn Draft.padded_code(self) -> Ambiguity? {
+  :padded_code(try padded_codes.find(@entries, @exemptions, @preferences, @surcharges))
+}
+
+fn unended_renewal(kind: ItemKind, items: [read Conditions]) -> Ambiguity? {
+  :unended_renewal(kind, try renewals.find_overlap(items))
 }
 
 fn accept(take draft: Draft) -> Tariff fails Ambiguity {
