@@ -99,7 +99,7 @@ fn Draft.padded_code(self) -> Ambiguity? {
 }
 
 fn unended_renewal(kind: ItemKind, items: [read Conditions]) -> Ambiguity? {
-  :unended_renewal(kind, try renewals.find_overlap(items))
+  :unended_renewal(kind, try renewals.find_conflict(items))
 }
 
 fn accept(take draft: Draft) -> Tariff fails Ambiguity {
