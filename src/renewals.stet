@@ -12,8 +12,8 @@
 part proofs/renewals
 
 import time { Date }
-import ./country { Country }
 import ./conditions { Conditional, Conditions, Consignment }
+import ./country { Country }
 import ./period { Term }
 import ./request { Line }
 
@@ -81,70 +81,44 @@ pub fn find_conflict(items: [read Conditions]) -> Term? {
 
   prove every j in 0..items.size {
     every i in 0..items.size {
-      if i != j and items[i].name == items[j].name {
-        not (cuts_into(items[j], items[i]) and share_origin(items[i], items[j]))
-      }
+      if i != j and items[i].name == items[j].name { not conflicts_with(items[j], items[i]) }
     }
   }
 
   none
 }
 
-// Like `find_by_goods`, but the two also have to share an origin.
+// Of those at these indexes, finds one that begins while another has some of the same goods from
+// one origin.
 fn find_by_goods_and_origin(items: [read Conditions], indexes: [Size]) -> Size? {
   require every index in indexes { index < items.size }
   proved require are_distinct(indexes)
   claim if result is some(j) {
-    indexes.has(j) and any i in indexes {
-      i != j and cuts_into(items[j], items[i]) and share_origin(items[i], items[j])
-    }
+    indexes.has(j) and any i in indexes { i != j and conflicts_with(items[j], items[i]) }
   } else {
     every j in indexes {
-      every i in indexes {
-        i == j or not (cuts_into(items[j], items[i]) and share_origin(items[i], items[j]))
-      }
+      every i in indexes { i == j or not conflicts_with(items[j], items[i]) }
     }
   }
 
-  if find_by_goods(items, indexes) is none { return none }  // This saves a search for each origin.
+  // If no two share goods, that saves a search for each origin.
+  if find_by_goods(items, indexes) is none { return none }
   from_anywhere = indexes.filter(index => items[index].origins is none)
   if find_by_goods(items, from_anywhere) is some(index) { return index }
 
   // Origins that are always listed together need just one search.
   groups = group_by_origin(items, indexes)
   different = Set.of(groups.values()).keys()
-  prove every _, group in groups { different.has(group) }
   for at, group in different {
     invariant every done in different[..at] { none_cuts_in(items, done + from_anywhere) }
 
     var rivals = copy group
     rivals.extend(from_anywhere)
-    prove any origin, found in groups {
-      found == group and group == indexes.filter(index => names_origin(items[index], origin))
-    }
-
-    prove every origin, found in groups {
-      if found == group { are_rivals(items, indexes, rivals) }
-    } by {
-      one_origin_makes_rivals(items, indexes, origin, rivals)
-    }
-
-    prove are_rivals(items, indexes, rivals)
+    proof a_group_makes_rivals(items, indexes, groups, group, rivals)
     if find_by_goods(items, rivals) is some(index) { return index }
   }
 
-  prove every origin: Text {
-    none_cuts_in(items, (groups.get(origin) else []) + from_anywhere)
-  }
-
-  prove every origin: Text {
-    every index in indexes {
-      if is_for_origin(items[index], origin) {
-        ((groups.get(origin) else []) + from_anywhere).has(index)
-      }
-    }
-  }
-
+  proof every_origin_is_searched(items, indexes, groups, different, from_anywhere)
   none
 }
 
@@ -159,62 +133,27 @@ fn find_by_goods(items: [read Conditions], indexes: [Size]) -> Size? {
   }
 
   sorted = indexes.sorted_by(index => items[index].from)
-  prove are_distinct(sorted)
-  prove every index in sorted { indexes.has(index) }
+  prove are_distinct(sorted) and every index in sorted { indexes.has(index) }
 
   // Listing 6907 takes it wholly, and takes at least part of 6907, 69 and the code with no digits.
   var wholly_taken = Taken {}, partly_taken = Taken {}
   for at, index in sorted {
-    invariant every digits: Text {
-      every date: Date {
-        wholly_taken.has(digits, date) == any k in 0..at {
-          has_code(items[sorted[k]], digits) and date <= (items[sorted[k]].through else latest_date)
-        }
-      }
-    }
+    invariant are_taken_by_first(at, sorted, items, wholly_taken, partly_taken)
+    invariant first_are_clear(at, sorted, items)
 
-    invariant every digits: Text {
-      every date: Date {
-        partly_taken.has(digits, date) == any k in 0..at {
-          has_code_under(items[sorted[k]], digits)
-            and date <= (items[sorted[k]].through else latest_date)
-        }
-      }
-    }
-
-    invariant every j in 0..at {
-      every i in 0..j { not cuts_into(items[sorted[j]], items[sorted[i]]) }
-    }
+    proof taken_codes_show_a_cut(at, sorted, items, wholly_taken, partly_taken)
 
     item = items[index]
     own = own_digits(item)
     covering = covering_digits(item)
-    prove every k in 0..at { items[sorted[k]].from <= item.from }
-    prove every k in 0..at {
-      share_goods(items[sorted[k]], item)
-        == (has_code_over(items[sorted[k]], item) or has_code_over(item, items[sorted[k]]))
-    } by {
-      shared_goods_are_listed(items[sorted[k]], item)
-    }
-
-    prove covering.any(digits => wholly_taken.has(digits, item.from)) == any k in 0..at {
-      has_code_over(items[sorted[k]], item)
-        and item.from <= (items[sorted[k]].through else latest_date)
-    }
-
-    prove own.any(digits => partly_taken.has(digits, item.from)) == any k in 0..at {
-      has_code_over(item, items[sorted[k]])
-        and item.from <= (items[sorted[k]].through else latest_date)
-    }
-
     if covering.any(digits => wholly_taken.has(digits, item.from))
         or own.any(digits => partly_taken.has(digits, item.from)) {
-      prove any k in 0..at { cuts_into(item, items[sorted[k]]) }
       return index
     }
 
-    wholly_taken.add(own, item.through else latest_date)
-    partly_taken.add(covering, item.through else latest_date)
+    last_day = item.through else latest_date
+    wholly_taken.add(own, last_day)
+    partly_taken.add(covering, last_day)
   }
 
   none
@@ -289,9 +228,7 @@ fn group_by_name(items: [read Conditions]) -> List<List<Size>> {
 fn group_by_origin(items: [read Conditions], indexes: [Size]) -> Map<Text, List<Size>> {
   require every index in indexes { index < items.size }
   proved require are_distinct(indexes)
-  claim every origin: Text {
-    (result.get(origin) else []) == indexes.filter(index => names_origin(items[index], origin))
-  }
+  claim are_grouped_by_origin(result, items, indexes)
 
   var groups = Map<Text, List<Size>>()
   for index in indexes {

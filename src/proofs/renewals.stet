@@ -31,6 +31,11 @@ spec fn cuts_into(later: Conditions, earlier: Conditions) -> Bool {
   period.is_within(later.from, earlier.from, earlier.through) and share_goods(earlier, later)
 }
 
+// Whether it cuts in for an origin that they share.
+spec fn conflicts_with(later: Conditions, earlier: Conditions) -> Bool {
+  cuts_into(later, earlier) and share_origin(earlier, later)
+}
+
 spec fn none_cuts_in(items: [read Conditions], indexes: [Size]) -> Bool {
   every j, later in items {
     every i, earlier in items {
@@ -69,6 +74,95 @@ proof fn shared_goods_are_listed(a: Conditions, b: Conditions) {
   }
 }
 
+// Whether the codes that are taken are just those of the first `count` items in this order.
+spec fn are_taken_by_first(
+  count: Size,
+  order: [Size],
+  items: [read Conditions],
+  wholly: Taken,
+  partly: Taken,
+) -> Bool {
+  require count <= order.size, every index in order { index < items.size }
+
+  (every digits: Text {
+    every date: Date {
+      wholly.has(digits, date) == any k in 0..count {
+        has_code(items[order[k]], digits) and date <= (items[order[k]].through else latest_date)
+      }
+    }
+  })
+    and every digits: Text {
+      every date: Date {
+        partly.has(digits, date) == any k in 0..count {
+          has_code_under(items[order[k]], digits)
+            and date <= (items[order[k]].through else latest_date)
+        }
+      }
+    }
+}
+
+// Whether none of the first `count` items in this order cuts into one before it.
+spec fn first_are_clear(count: Size, order: [Size], items: [read Conditions]) -> Bool {
+  require count <= order.size, every index in order { index < items.size }
+
+  every j in 0..count {
+    every i in 0..j { not cuts_into(items[order[j]], items[order[i]]) }
+  }
+}
+
+// An item cuts into an earlier one just when, on its first day, a code that covers one of its own
+// is wholly taken, or one of its own is partly taken.
+proof fn taken_codes_show_a_cut(
+  at: Size,
+  order: [Size],
+  items: [read Conditions],
+  wholly: Taken,
+  partly: Taken,
+) {
+  require at < order.size, every index in order { index < items.size }
+  require every k in 0..at { items[order[k]].from <= items[order[at]].from }
+  require are_taken_by_first(at, order, items, wholly, partly)
+
+  spec item = items[order[at]]
+  claim (any k in 0..at { cuts_into(item, items[order[k]]) })
+    == ((any digits: Text {
+      has_code_under(item, digits) and wholly.has(digits, item.from)
+    }) or any digits: Text { has_code(item, digits) and partly.has(digits, item.from) })
+
+  prove every k in 0..at {
+    share_goods(items[order[k]], item)
+      == (has_code_over(items[order[k]], item) or has_code_over(item, items[order[k]]))
+  } by {
+    shared_goods_are_listed(items[order[k]], item)
+  }
+
+  prove (any digits: Text {
+    has_code_under(item, digits) and wholly.has(digits, item.from)
+  })
+    == any k in 0..at {
+      has_code_over(items[order[k]], item)
+        and item.from <= (items[order[k]].through else latest_date)
+    }
+
+  prove (any digits: Text { has_code(item, digits) and partly.has(digits, item.from) })
+    == any k in 0..at {
+      has_code_over(item, items[order[k]])
+        and item.from <= (items[order[k]].through else latest_date)
+    }
+}
+
+spec fn are_grouped_by_origin(
+  groups: Map<Text, List<Size>>,
+  items: [read Conditions],
+  indexes: [Size],
+) -> Bool {
+  require every index in indexes { index < items.size }
+
+  every origin: Text {
+    (groups.get(origin) else []) == indexes.filter(index => names_origin(items[index], origin))
+  }
+}
+
 // Whether `rivals` are some of the indexes, each just once, and every two of them share an origin.
 spec fn are_rivals(items: [read Conditions], indexes: [Size], rivals: [Size]) -> Bool {
   are_distinct(rivals)
@@ -89,6 +183,61 @@ proof fn one_origin_makes_rivals(
     == indexes.filter(index => names_origin(items[index], origin))
       + indexes.filter(index => items[index].origins is none)
   claim are_rivals(items, indexes, rivals)
+}
+
+// Any origin's group may be searched by goods alone, along with the items that list no origins.
+proof fn a_group_makes_rivals(
+  items: [read Conditions],
+  indexes: [Size],
+  groups: Map<Text, List<Size>>,
+  group: List<Size>,
+  rivals: [Size],
+) {
+  require are_distinct(indexes), every index in indexes { index < items.size }
+  require are_grouped_by_origin(groups, items, indexes), groups.values().has(group)
+  require rivals == group + indexes.filter(index => items[index].origins is none)
+  claim are_rivals(items, indexes, rivals)
+
+  prove any origin, found in groups {
+    found == group and group == indexes.filter(index => names_origin(items[index], origin))
+  }
+
+  prove every origin, found in groups {
+    if found == group { are_rivals(items, indexes, rivals) }
+  } by {
+    one_origin_makes_rivals(items, indexes, origin, rivals)
+  }
+}
+
+// Two items that share an origin are together in one of the searches.
+proof fn every_origin_is_searched(
+  items: [read Conditions],
+  indexes: [Size],
+  groups: Map<Text, List<Size>>,
+  searched: [List<Size>],
+  from_anywhere: [Size],
+) {
+  require every index in indexes { index < items.size }
+  require are_grouped_by_origin(groups, items, indexes)
+  require every _, group in groups { searched.has(group) }
+  require from_anywhere == indexes.filter(index => items[index].origins is none)
+  require none_cuts_in(items, from_anywhere)
+  require every group in searched { none_cuts_in(items, group + from_anywhere) }
+  claim every j in indexes {
+    every i in indexes { i == j or not conflicts_with(items[j], items[i]) }
+  }
+
+  prove every origin: Text {
+    none_cuts_in(items, (groups.get(origin) else []) + from_anywhere)
+  }
+
+  prove every origin: Text {
+    every index in indexes {
+      if is_for_origin(items[index], origin) {
+        ((groups.get(origin) else []) + from_anywhere).has(index)
+      }
+    }
+  }
 }
 
 // The harm of a renewal: a line still meets the old item, beside the new ones.
