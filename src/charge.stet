@@ -37,39 +37,29 @@ spec fn exact(charge: Charge, measures: Measures) -> Int? {
   }
 }
 
-// Whether the charge, to the nearest fils, is no more than `fils`.
-pub spec fn is_covered_by(charge: Charge, measures: Measures, fils: Int) -> Bool {
-  exact(charge, measures) is some(owed) and owed < fils * 1_000_000 + 500_000
-}
-
-// Whether the charge, to the nearest fils, is `fils`.
-pub spec fn comes_to(charge: Charge, measures: Measures, fils: Int) -> Bool {
-  exact(charge, measures) is some(owed) and -500_000 < fils * 1_000_000 - owed <= 500_000
-}
-
 // Whether the charge has the count that it needs, and isn't too large.
 pub spec fn can_be_worked_out(charge: Charge, measures: Measures) -> Bool {
   exact(charge, measures) is not none and not money.is_too_large(in_fils(charge, measures))
 }
 
-// What a charge that can be worked out comes to.
+// What a charge that can be worked out comes to, to the nearest fils, with a half going up.
 pub spec fn in_fils(charge: Charge, measures: Measures) -> Int {
   claim result >= 0
+  claim if exact(charge, measures) is some(owed) { -500_000 < result * 1_000_000 - owed <= 500_000 }
 
   ((exact(charge, measures) else 0) + 500_000) / 1_000_000
 }
 
 // Whether it's true that the charge can't be worked out, for this reason.
 pub spec fn justifies(reason: Reason, charge: Charge, measures: Measures) -> Bool {
-  if exact(charge, measures) is some(owed) {
-    reason is :too_large and money.is_too_large((owed + 500_000) / 1_000_000)
+  if exact(charge, measures) is not none {
+    reason is :too_large and money.is_too_large(in_fils(charge, measures))
   } else {
     reason is :needs_quantity(missing) and charge is :per_unit(price) and missing.unit == price.unit
   }
 }
 
 pub fn Charge.on(self, measures: Measures) -> Amount fails Reason {
-  claim if succeeds { comes_to(self, measures, result.units) }
   claim if succeeds { result.units == in_fils(self, measures) }
   claim succeeds == can_be_worked_out(self, measures)
   claim if fails reason { justifies(reason, self, measures) }

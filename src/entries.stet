@@ -30,34 +30,23 @@ pub Basis is Json
 
 pub data Duty { amount: Amount, basis: Basis }
 
-// Whether `fils` is the greater of the entry's rate and its minimum.
-pub spec fn is_duty_under(entry: Entry, measures: Measures, fils: Int) -> Bool {
-  if entry.minimum is some(minimum) {
-    charge.is_covered_by(entry.rate, measures, fils)
-      and charge.is_covered_by(minimum, measures, fils)
-      and (charge.comes_to(entry.rate, measures, fils) or charge.comes_to(minimum, measures, fils))
-  } else {
-    charge.comes_to(entry.rate, measures, fils)
-  }
-}
-
-// A duty's basis is the rate if the rate comes to that much, and otherwise it's the minimum.
-pub spec fn basis_under(entry: Entry, measures: Measures, fils: Int) -> Basis {
-  if charge.comes_to(entry.rate, measures, fils) { :rate } else { :minimum }
-}
-
 pub spec fn can_be_worked_out(entry: Entry, measures: Measures) -> Bool {
   charge.can_be_worked_out(entry.rate, measures)
     and if entry.minimum is some(minimum) { charge.can_be_worked_out(minimum, measures) }
 }
 
-pub spec fn minimum_in_fils(entry: Entry, measures: Measures) -> Int {
+spec fn minimum_in_fils(entry: Entry, measures: Measures) -> Int {
   if entry.minimum is some(minimum) { charge.in_fils(minimum, measures) } else { 0 }
 }
 
 // The duty in fils if this rate is charged, with the entry's minimum.
 pub spec fn duty_at(rate: Charge, entry: Entry, measures: Measures) -> Int {
   max(charge.in_fils(rate, measures), minimum_in_fils(entry, measures))
+}
+
+// The basis of that duty is the rate's own, unless the minimum is more.
+pub spec fn basis_at(rate: Charge, own: Basis, entry: Entry, measures: Measures) -> Basis {
+  if minimum_in_fils(entry, measures) > charge.in_fils(rate, measures) { :minimum } else { own }
 }
 
 // Whether it's true that the entry's rate or its minimum can't be worked out, for this reason.
@@ -67,22 +56,18 @@ pub spec fn justifies_no_duty(reason: Reason, entry: Entry, measures: Measures) 
 }
 
 pub fn Entry.duty_on(self, measures: Measures) -> Duty fails Reason {
-  claim if succeeds { is_duty_under(self, measures, result.amount.units) }
-  claim if succeeds {
-    result.basis == basis_under(self, measures, result.amount.units)
-  }
-
   claim if succeeds { result.amount.units == duty_at(@rate, self, measures) }
+  claim if succeeds { result.basis == basis_at(@rate, :rate, self, measures) }
   claim succeeds == can_be_worked_out(self, measures)
   claim if fails reason { justifies_no_duty(reason, self, measures) }
 
-  by_rate = @rate.on(measures)
-  if @minimum is some(minimum) {
-    least = minimum.on(measures)
-    if least > by_rate { return Duty { amount: least, basis: :minimum } }
-  }
+  @raise_to_minimum(Duty { amount: @rate.on(measures), basis: :rate }, measures)
+}
 
-  Duty { amount: by_rate, basis: :rate }
+pub fn Entry.raise_to_minimum(self, duty: Duty, measures: Measures) -> Duty fails Reason {
+  minimum = @minimum else return duty
+  least = minimum.on(measures)
+  if least > duty.amount { Duty { amount: least, basis: :minimum } } else { duty }
 }
 
 spec fn is_in_force(entry: Entry, date: Date) -> Bool {

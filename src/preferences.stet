@@ -34,11 +34,6 @@ pub data UsedPreference is Json { name: Label, rate: Charge }
 // A line's duty before any surcharge.
 pub data BaseDuty { duty: Duty, preference: UsedPreference? }
 
-spec fn basis_under(rate: Charge, entry: Entry, measures: Measures) -> Basis {
-  is_raised = entries.minimum_in_fils(entry, measures) > charge.in_fils(rate, measures)
-  if is_raised { :minimum } else { :preference }
-}
-
 // Whether no way to charge the line, the ordinary one or under a preference, is less than `fils`.
 pub spec fn costs_at_least(
   fils: Int,
@@ -77,7 +72,7 @@ pub spec fn is_lowest(
     and if used is some(named) {
       fils == entries.duty_at(named.rate, entry, measures)
         and fils < entries.duty_at(entry.rate, entry, measures)
-        and basis == basis_under(named.rate, entry, measures)
+        and basis == entries.basis_at(named.rate, :preference, entry, measures)
         and any i, preference in preferences {
           preference.conditions().name == named.name
             and preference.rate == named.rate
@@ -89,8 +84,8 @@ pub spec fn is_lowest(
             }
         }
     } else {
-      entries.is_duty_under(entry, measures, fils)
-        and basis == entries.basis_under(entry, measures, fils)
+      fils == entries.duty_at(entry.rate, entry, measures)
+        and basis == entries.basis_at(entry.rate, :rate, entry, measures)
     }
 }
 
@@ -108,10 +103,8 @@ pub spec fn justifies(
   }
 }
 
-// The entry's minimum still applies.
 fn Preference.duty_on(self, entry: Entry, measures: Measures) -> Duty fails Reason {
-  duty = Entry { ..entry, rate: @rate }.duty_on(measures)
-  Duty { amount: duty.amount, basis: if duty.basis == :minimum { :minimum } else { :preference } }
+  entry.raise_to_minimum(Duty { amount: @rate.on(measures), basis: :preference }, measures)
 }
 
 // In a tie the ordinary duty wins, and then the earliest preference.
