@@ -1,4 +1,6 @@
 // Converts money to dirhams at the desk's dated rates.
+part proofs/exchange
+
 import json { Json }
 import time { Date }
 import ./money { Aed, Amount, Currency, Figure, Money }
@@ -82,11 +84,4 @@ pub fn to_dirhams(given: Money, rates: [ExchangeRate], date: Date) -> Amount fai
     else fail :no_exchange_rate(MissingRate { currency: given.currency })
   fils = given.amount.units.mul_div(rate.units, parts_per_fils, :half_up) else fail :too_large
   Amount.of(Aed.units(fils)) else fail :too_large
-}
-
-// Money has just one worth on a day, so the order of the rates can't change a quote.
-pub proof fn the_worth_is_unique(given: Money, rates: [ExchangeRate], date: Date, a: Aed, b: Aed) {
-  require has_one_a_day(rates)
-  require is_worth(a, given, rates, date), is_worth(b, given, rates, date)
-  claim a == b
 }

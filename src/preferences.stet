@@ -1,4 +1,6 @@
 // Preferences, such as a trade agreement's, whose rate replaces an entry's if that lowers the duty.
+part proofs/preferences
+
 import format
 import json { Json }
 import ./charge { Charge, Measures }
@@ -150,20 +152,4 @@ pub fn lowest_duty(
   }
 
   lowest
-}
-
-// Once a code is settled, more digits leave the same lowest duty.
-pub proof fn more_digits_keep_the_lowest(
-  preferences: [Preference],
-  entry: Entry,
-  short: Line,
-  full: Code,
-  consignment: Consignment,
-  measures: Measures,
-) {
-  require is_settled(preferences, short, consignment), full.digits.starts_with(short.code.digits)
-  claim every fils: Int {
-    costs_at_least(fils, preferences, entry, Line { ..short, code: full }, consignment, measures)
-      == costs_at_least(fils, preferences, entry, short, consignment, measures)
-  }
 }

@@ -1,5 +1,7 @@
 // A request is one JSON object in one datagram, and so is its reply. Nothing is remembered between
 // them, so a client whose datagram is lost just sends it again.
+part proofs/protocol
+
 import format
 import json { Json }
 import ./problem { NotQuoted, Problem }
@@ -99,15 +101,4 @@ pub fn reply_to(tariff: Tariff, datagram: [u8]) -> Text? {
   if reply.size <= allowance { return reply }
   notice = encode(id, :needs_padding(Padding { pad_to: reply.size.ceil_div(max_growth) }))
   if notice.size <= allowance { notice } else { none }
-}
-
-// Padding makes room for a reply, and doesn't change it, so it can't raise the size to pad to.
-pub proof fn padding_only_makes_room(tariff: Tariff, datagram: [u8], padded: [u8]) {
-  require padded.starts_with(datagram)
-  require every at in datagram.size..padded.size { padded[at] == ' ' }
-  claim if reply_to(tariff, padded) returns some(reply) and reply.size <= 3 * datagram.size {
-    if reply_to(tariff, datagram) returns unpadded_reply { unpadded_reply == reply }
-  }
-
-  prove padded.trim_end_chars(" ") == datagram.trim_end_chars(" ")
 }

@@ -1,4 +1,6 @@
 // Surcharges, such as anti-dumping duties, which are added to a line's duty even if it's exempt.
+part proofs/surcharges
+
 import json { Json }
 import time { Date }
 import ./charge { Charge, Measures }
@@ -131,23 +133,4 @@ pub fn added_to(base: Amount, paid: [PaidSurcharge]) -> Amount fails Reason {
   }
 
   duty
-}
-
-// Once a code is settled, more digits leave the same surcharges due.
-pub proof fn more_digits_keep_what_is_due(
-  surcharges: [Surcharge],
-  short: Line,
-  full: Line,
-  consignment: Consignment,
-) {
-  require is_settled(surcharges, short, consignment)
-  require full.code.digits.starts_with(short.code.digits), full.origin == short.origin
-  claim due_on(surcharges, full, consignment.date) == due_on(surcharges, short, consignment.date)
-}
-
-pub proof fn no_name_is_due_twice(surcharges: [Surcharge], line: Line, date: Date) {
-  require has_one_a_day(surcharges)
-  claim every j, surcharge in due_on(surcharges, line, date) {
-    every i in 0..j { due_on(surcharges, line, date)[i].name != surcharge.name }
-  }
 }
