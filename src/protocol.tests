@@ -1,7 +1,7 @@
 import ./charge
 import ./entries
 import ./money
-import ./helpers/clerk { Shipment, goods }
+import ./helpers/clerk { Shipment, goods, summary }
 import ./helpers/samples
 import ./helpers/tariffs { sample_tariff, tariff_with }
 import ./surcharges
@@ -346,6 +346,7 @@ test "a quote may fill a datagram without its descriptions, but is too long with
 }
 
 const sample_request: [u8] = embed "../examples/request.json"
+const tiles_request: [u8] = embed "../examples/tiles.json"
 
 // The washers are worth 4100.00, with 44.07 of freight and 27.95 of insurance, and pay 5% of that.
 test "README's example is charged by a rate, a minimum and an exemption" {
@@ -358,4 +359,10 @@ test "README's example is charged by a rate, a minimum and an exemption" {
   expect charged == ["208.60 rate", "1000.00 minimum", "0.00 exemption"]
   expect reply.at("lines").item(2).at("exemption").text() == "gcc-origin"
   expect reply.at("duty").json() == "1208.60"
+}
+
+test "README's tiles get a preference and pay a surcharge" {
+  reply = json.parse(reply_to(tariff.parse(sample_tariff), tiles_request) else "")
+  expect summary(reply.at("lines").item(0))
+    == "2550.00 by preference, under india, with tiles 2350.00"
 }
