@@ -26,10 +26,9 @@
 ### Codes
 - When a detailed entry has lapsed, a broader one takes over, so a temporary rate can end by itself.
 - A short code with no entry of its own isn't quoted, even if the longer codes under it all have one rate, since the tariff may list just some of those goods. The clerk is asked for more digits.
-- More digits are asked for when an exemption, a preference or a surcharge covers only some of a code's goods and its other conditions are met, even if the duty would come out the same.
+- When more digits could bring an exemption, a preference or a surcharge, they're asked for even if the duty would come out the same.
 
 ### Exemptions and preferences
-- A value ceiling is for the consignment with its freight and insurance, so that splitting goods over more lines gains nothing.
 - An exempt line still needs an entry and a code that settles it, but a quantity only for a surcharge.
 - The clerk's word is taken for which country goods come from, and for documents. A document with no dates is valid on any day.
 - One preference or exemption may repeat a code or an origin, or list a code under another of its own. A preference and an exemption may share a name.
