@@ -138,6 +138,7 @@ fn find_by_goods(items: [read Conditions], indexes: [Size]) -> Size? {
   // Listing 6907 takes it wholly, and takes at least part of 6907, 69 and the code with no digits.
   var wholly_taken = Taken {}, partly_taken = Taken {}
   for at, index in sorted {
+    // The items so far have taken just their own codes, and none has cut into another.
     invariant are_taken_by_first(at, sorted, items, wholly_taken, partly_taken)
     invariant first_are_clear(at, sorted, items)
 

@@ -122,7 +122,6 @@ pub proof fn more_digits_keep_the_duty(
         consignment,
         measures,
       )
-      prove long.duty <= short.duty
       prove preferences.costs_at_least(
         short.duty.units - added,
         tariff.preferences,
@@ -131,7 +130,6 @@ pub proof fn more_digits_keep_the_duty(
         consignment,
         measures,
       )
-      prove long.duty >= short.duty
     }
   }
 }

@@ -135,20 +135,6 @@ proof fn taken_codes_show_a_cut(
   } by {
     shared_goods_are_listed(items[order[k]], item)
   }
-
-  prove (any digits: Text {
-    has_code_under(item, digits) and wholly.has(digits, item.from)
-  })
-    == any k in 0..at {
-      has_code_over(items[order[k]], item)
-        and item.from <= (items[order[k]].through else latest_date)
-    }
-
-  prove (any digits: Text { has_code(item, digits) and partly.has(digits, item.from) })
-    == any k in 0..at {
-      has_code_over(item, items[order[k]])
-        and item.from <= (items[order[k]].through else latest_date)
-    }
 }
 
 spec fn are_grouped_by_origin(
@@ -172,19 +158,6 @@ spec fn are_rivals(items: [read Conditions], indexes: [Size], rivals: [Size]) ->
     }
 }
 
-proof fn one_origin_makes_rivals(
-  items: [read Conditions],
-  indexes: [Size],
-  origin: Text,
-  rivals: [Size],
-) {
-  require are_distinct(indexes), every index in indexes { index < items.size }
-  require rivals
-    == indexes.filter(index => names_origin(items[index], origin))
-      + indexes.filter(index => items[index].origins is none)
-  claim are_rivals(items, indexes, rivals)
-}
-
 // Any origin's group may be searched by goods alone, along with the items that list no origins.
 proof fn a_group_makes_rivals(
   items: [read Conditions],
@@ -200,12 +173,6 @@ proof fn a_group_makes_rivals(
 
   prove any origin, found in groups {
     found == group and group == indexes.filter(index => names_origin(items[index], origin))
-  }
-
-  prove every origin, found in groups {
-    if found == group { are_rivals(items, indexes, rivals) }
-  } by {
-    one_origin_makes_rivals(items, indexes, origin, rivals)
   }
 }
 
